@@ -1,0 +1,83 @@
+// The second rule: a tip takes the first support that its sweep touches.
+//
+// The soft end of a stem is its feeler, which swings from side to side. It's tested against the
+// wires in every pose that it takes.
+import ./coil { Grip }
+import ./path { spacing }
+import ./point { Point, toward }
+import ./wire { Wire }
+
+// A feeler touches a bead that's this close. That's enough that no wire can slip between two poses.
+pub const touch_distance = 4.5
+
+const feeler_points = 18
+const widest_curl = 2.5
+const swing_per_tick = 0.065
+
+pub const reach = F64(feeler_points) * spacing + touch_distance + 1.0
+
+// `heading` is the way that the firm stem points, and `swing` is how far through its cycle the
+// feeler began. `leaving` is the grip that the tip has just come from, if there's one.
+pub data Sweep { heading: F64, swing: F64, age: Size = 0, leaving: Grip? = none }
+
+// An arc from the end of the stem. It grows to its full length while the sweep is young.
+pub fn Sweep.feeler(self, root: Point) -> List<Point> {
+  bend = widest_curl * (@swing + F64(@age) * swing_per_tick).sin() / F64(feeler_points)
+  var feeler = List<Point>(), at = root
+  for i in 0..min(1 + @age / 2, feeler_points) {
+    at += toward(@heading + bend * F64(i)) * spacing
+    feeler.push(at)
+  }
+
+  feeler
+}
+
+// A place on a wire that a tip could take hold of.
+pub data Support { wire: Size, bead: Size, at: Point }
+
+// A stem lies against the few beads round its last grip already, so they're nothing new to find.
+fn is_held(leaving: Grip?, wire: Size, bead: Size) -> Bool {
+  leaving is some(grip) and grip.wire == wire and (grip.bead - bead).abs() <= 4
+}
+
+// Every bead that's within reach of `root`, apart from those that the stem is holding.
+pub fn supports_near(wires: [Wire], root: Point, leaving: Grip?) -> List<Support> {
+  var supports = List<Support>()
+  for wire, strung in wires {
+    for bead, at in strung.beads {
+      if at.distance(root) <= reach and not is_held(leaving, wire, bead) {
+        supports.push(Support { wire, bead, at })
+      }
+    }
+  }
+
+  supports
+}
+
+pub fn touches(point: Point, support: Support) -> Bool {
+  point.distance(support.at) <= touch_distance
+}
+
+// The feeler meets `support` with its point number `along`.
+pub data Touch { along: Size, support: Support }
+
+// If a feeler touches several supports in one pose, the first is the one that's nearest its root.
+pub fn first_touch(feeler: [Point], supports: [Support]) -> Touch? {
+  claim if result is some(touch) {
+    touch.along < feeler.size
+      and touches(feeler[touch.along], touch.support)
+      and any support in supports { identical(support, touch.support) }
+  }
+
+  claim every i in 0..(result?.along else feeler.size) {
+    every support in supports { not touches(feeler[i], support) }
+  }
+
+  for along, point in feeler {
+    for support in supports {
+      if touches(point, support) { return Touch { along, support } }
+    }
+  }
+
+  none
+}
