@@ -1,0 +1,44 @@
+// One unbranched length of vine.
+import ./coil { Grip }
+import ./point { Point, up }
+import ./sweep { Sweep }
+
+// A point of a stem. It has a grip if it's wound round a wire.
+pub data Node { at: Point, grip: Grip? = none }
+
+// A node, by its stem's number and how far along that stem it is.
+pub data Place { stem: Size, node: Size }
+
+// A search may add `stretch` more nodes to its stem. When its sweep is `dozes_at` ticks old it has
+// felt all that it can reach, and it waits there for a new wire.
+pub data Search { sweep: Sweep, stretch: Size, dozes_at: Size }
+
+pub type Tip = searching(Search) | winding | curling(left: Size) | resting
+
+// A side shoot has a parent. A stem that has more nodes than its `vigor` goes on to the end of its
+// wire, but doesn't look for another.
+pub data Stem { parent: Place? = none, nodes: List<Node>, tip: Tip, vigor: Size = 0 }
+
+// Wherever two nodes in a row hold a wire, the second is the very next step of the coil.
+pub fn is_wound_right(nodes: [Node]) -> Bool {
+  every i in 1..nodes.size { may_follow(nodes[i - 1], nodes[i]) }
+}
+
+pub fn may_follow(before: Node, after: Node) -> Bool {
+  if before.grip is some(first) and after.grip is some(second) {
+    second.follows(first)
+  } else {
+    true
+  }
+}
+
+// The way that the stem points at a node.
+pub fn Stem.heading_at(self, node: Int) -> F64 {
+  if @nodes.size < 2 { return up }
+  (@nodes[min(node + 2, @nodes.size - 1)].at - @nodes[max(node - 2, 0)].at).angle()
+}
+
+// The stem with no more than `size` nodes. If that takes off its tip, it grows no further.
+pub fn Stem.cut_to(self, size: Size) -> Stem {
+  if size < @nodes.size { Stem { ..self, nodes: @nodes[..size], tip: :resting } } else { self }
+}

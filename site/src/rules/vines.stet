@@ -1,0 +1,114 @@
+// All of a garden's stems, and the third rule: pruning removes exactly the growth beyond the cut.
+import ./stem { Node, Place, Stem, Tip, is_wound_right, may_follow }
+
+// A stem that's pruned away stays in the list with no nodes, so that the others keep their numbers.
+pub type Vines { pub readonly stems: List<Stem> }
+  claim every stem in @stems { is_wound_right(stem.nodes) }
+  // Nothing hangs in the air: a side shoot grows from a node that's still there, on an older stem.
+  claim every index in 0..@stems.size {
+    if @stems[index].parent is some(parent) {
+      parent.stem < index
+        and (@stems[index].nodes.is_empty() or parent.node < @stems[parent.stem].nodes.size)
+    }
+  }
+
+pub fn Vines.new() -> Vines { Vines { stems: [] } }
+
+pub fn Vines.has(self, place: Place) -> Bool {
+  place.stem < @stems.size and place.node < @stems[place.stem].nodes.size
+}
+
+pub fn Vines.node(self, place: Place) -> read Node { @stems[place.stem].nodes[place.node] }
+
+pub fn Vines.add(edit self, take stem: Stem) {
+  require if stem.parent is some(parent) { @has(parent) }
+  require is_wound_right(stem.nodes)
+  claim identical(@stems, old @stems + [old stem])
+
+  @stems.push(stem)
+}
+
+// Lengthens a stem, and leaves what it already had as it was.
+pub fn Vines.extend(edit self, index: Size, nodes: [Node], tip: Tip) {
+  require index < @stems.size and not @stems[index].nodes.is_empty()
+  proved require is_wound_right(nodes)
+  proved require if nodes.first() is some(first) and @stems[index].nodes.last() is some(last) {
+    may_follow(last, first)
+  }
+
+  edit stem = @stems[index]
+  stem.nodes.extend(nodes)
+  stem.tip = tip
+}
+
+// A node is beyond a cut if the way from it down to the root leads through the cut.
+spec fn is_beyond(stems: [Stem], stem: Int, node: Int, cut: Place) -> Bool {
+  decreases stem
+  claim if result { stem >= cut.stem }
+
+  if stem == cut.stem { return node >= cut.node }
+  if not 0 <= stem < stems.size { return false }
+  parent = stems[stem].parent else return false
+  parent.stem < stem and is_beyond(stems, parent.stem, parent.node, cut)
+}
+
+// How many nodes each stem would keep after a cut just below `cut`.
+pub fn Vines.kept_by(self, cut: Place) -> List<Size> {
+  require @has(cut)
+  claim result.size == @stems.size
+  claim every index in 0..@stems.size { keeps_exactly(@stems, index, result[index], cut) }
+
+  var kept = List<Size>()
+  for index, stem in @stems {
+    invariant kept.size == index
+    invariant every done in 0..index { keeps_exactly(@stems, done, kept[done], cut) }
+
+    if index == cut.stem {
+      kept.push(cut.node)
+    } else if stem.parent is some(parent) and parent.node >= kept[parent.stem] {
+      kept.push(0)
+    } else {
+      kept.push(stem.nodes.size)
+    }
+  }
+
+  kept
+}
+
+spec fn keeps_exactly(stems: [Stem], index: Int, count: Int, cut: Place) -> Bool {
+  0 <= index < stems.size
+    and count <= stems[index].nodes.size
+    and every node in 0..stems[index].nodes.size {
+      (node < count) == not is_beyond(stems, index, node, cut)
+    }
+}
+
+pub fn Vines.prune(edit self, cut: Place) {
+  require @has(cut)
+  claim @stems.size == old @stems.size
+
+  // A node goes if it's beyond the cut, and stays if it isn't.
+  claim every index in 0..@stems.size {
+    keeps_exactly(old @stems, index, @stems[index].nodes.size, cut)
+  }
+
+  // What stays is untouched, with all that grows on it.
+  claim every index in 0..@stems.size {
+    @stems[index].parent == (old @stems)[index].parent
+      and every node in 0..@stems[index].nodes.size {
+        identical(@stems[index].nodes[node], (old @stems)[index].nodes[node])
+      }
+  }
+
+  // A stem that loses nothing keeps its tip too, and one that loses its tip stops growing.
+  claim every index in 0..@stems.size {
+    if @stems[index].nodes.size == (old @stems)[index].nodes.size {
+      identical(@stems[index], (old @stems)[index])
+    } else {
+      @stems[index].tip is :resting
+    }
+  }
+
+  kept = @kept_by(cut)
+  @stems = List.filled_by(@stems.size, index => @stems[index].cut_to(kept[index]))
+}
