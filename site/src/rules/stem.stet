@@ -10,10 +10,12 @@ pub data Node { at: Point, grip: Grip? = none }
 pub data Place { stem: Size, node: Size }
 
 // A search may add `stretch` more nodes to its stem. When its sweep is `dozes_at` ticks old it has
-// felt all that it can reach, and it waits there for a new wire.
+// felt all that it can reach, and it dozes until there's a new wire.
 pub data Search { sweep: Sweep, stretch: Size, dozes_at: Size }
 
-pub type Tip = searching(Search) | winding | curling(left: Size) | resting
+pub type Tip = searching(Search) | dozing(Sweep) | winding | curling(left: Size) | resting
+
+pub fn Tip.is_moving(self) -> Bool { self is :searching(_) | :winding | :curling(_) }
 
 // A side shoot has a parent. A stem that has more nodes than its `vigor` goes on to the end of its
 // wire, but doesn't look for another.

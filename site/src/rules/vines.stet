@@ -22,7 +22,7 @@ pub fn Vines.node(self, place: Place) -> read Node { @stems[place.stem].nodes[pl
 
 pub fn Vines.add(edit self, take stem: Stem) {
   require if stem.parent is some(parent) { @has(parent) }
-  require is_wound_right(stem.nodes)
+  proved require is_wound_right(stem.nodes)
   claim identical(@stems, old @stems + [old stem])
 
   @stems.push(stem)

@@ -1,0 +1,123 @@
+import ./sweep
+
+fn upright(x: F64) -> List<Point> { [Point(x, 600.0), Point(x, 250.0)] }
+
+fn shoot_at(x: F64) -> List<Point> { [Point(x, 700.0), Point(x, 665.0)] }
+
+fn grown(wires: [List<Point>], shoots: [List<Point>]) -> Garden {
+  var garden = Garden {}
+  for wire in wires { garden.add_wire(wire) }
+  for shoot in shoots { garden.plant(shoot) }
+  garden.finish_growing()
+  garden
+}
+
+// The wires that a stem has held, in order.
+fn wires_held(stem: Stem) -> List<Int> {
+  var held = List<Int>()
+  for node in stem.nodes {
+    if node.grip is some(grip) and held.last() != Int(grip.wire) { held.push(grip.wire) }
+  }
+
+  held
+}
+
+test "a shoot finds a wire to either side, and winds to its top" {
+  offset = each(-35.0, 0.0, 35.0)
+  stem = grown([upright(400.0 + offset)], [shoot_at(400.0)]).vines.stems[0]
+  expect wires_held(stem) == [0]
+  expect stem.nodes.any(node => node.grip?.bead == 100)
+}
+
+test "a vine climbs a wire that was drawn from the top down" {
+  stem = grown([[Point(420.0, 250.0), Point(420.0, 780.0)]], [shoot_at(400.0)]).vines.stems[0]
+  expect stem.nodes.any(node => node.grip?.bead == 0)
+}
+
+test "at the end of its wire, a vine goes on to the next" {
+  top = [Point(380.0, 250.0), Point(700.0, 250.0)]
+  garden = grown([upright(400.0), top], [shoot_at(400.0)])
+  expect wires_held(garden.vines.stems[0]) == [0, 1]
+}
+
+test "a shoot with nothing in reach waits, and takes a wire that's strung later" {
+  var garden = grown([upright(900.0)], [shoot_at(400.0)])
+  expect garden.vines.stems[0].tip is :dozing(_) and wires_held(garden.vines.stems[0]) == []
+  garden.add_wire(upright(430.0))
+  garden.finish_growing()
+  expect wires_held(garden.vines.stems[0]) == [1]
+}
+
+// Points are kept close together, so that wires cross and shoots meet them.
+type Spot = (u8, u8)
+
+fn at(spot: Spot) -> Point { Point(400.0 + F64(spot.0), 300.0 + F64(spot.1)) }
+
+fn tangle(wires: [(Spot, Spot, Spot)], shoots: [(Spot, Spot)]) -> Garden {
+  var garden = Garden {}
+  for (a, b, c) in wires[..min(wires.size, 5)] { garden.add_wire([at(a), at(b), at(c)]) }
+  for (a, b) in shoots[..min(shoots.size, 3)] { garden.plant([at(a), at(b)], vigor: 120) }
+  garden
+}
+
+// The wires that touch a feeler nearest its root, found by measuring to every bead.
+fn wires_touched(stem: Stem, wires: [Wire]) -> List<Int> {
+  :searching(search) = stem.tip else return []
+  for point in search.sweep.feeler(stem.nodes[stem.nodes.size - 1].at) {
+    var touched = List<Int>()
+    for number, wire in wires {
+      for bead, place in wire.beads {
+        is_held =
+          search.sweep.leaving is some(grip) and grip.wire == number and -4 <= grip.bead - bead <= 4
+        if place.distance(point) <= 4.5 and not is_held { touched.push(number) }
+      }
+    }
+
+    if not touched.is_empty() { return touched }
+  }
+
+  []
+}
+
+test "in any tangle, a tip takes hold in the very tick that it touches a wire, and growth ends" (
+  wires: List<(Spot, Spot, Spot)>,
+  shoot: (Spot, Spot),
+) {
+  var garden = tangle(wires, [shoot])
+  while garden.is_growing() {
+    was_searching = garden.vines.stems[0].tip is :searching(_)
+    touched = wires_touched(garden.vines.stems[0], garden.wires)
+    garden.tick()
+    stem = garden.vines.stems[0]
+    if was_searching { expect (stem.tip is :winding) == not touched.is_empty() }
+    if not touched.is_empty() { expect touched.has(wires_held(stem).last() else -1) }
+    expect garden.clock < 10_000
+  }
+}
+
+test "every vine is the same screw, whichever way its wire runs" {
+  eighth = each(0..8)
+  is_reversed = each(false, true)
+  middle = Point(600.0, 400.0)
+  along = point.toward(tau * F64(eighth) / 8.0)
+  wire: List<Point> = [middle, middle + along * 250.0]
+  garden = grown(
+    [if is_reversed { wire.reversed() } else { wire }],
+    [[middle - along * 40.0, middle - along * 7.0]],
+  )
+
+  // This goes by where the nodes are on the sheet, and not by their hours.
+  nodes = garden.vines.stems[0].nodes
+  var crossings = List<Bool>()
+  for i in 1..nodes.size {
+    grip = nodes[i].grip else continue
+    was_right = (nodes[i - 1].at - middle).dot(along.turned_right()) > 0.0
+    is_right = (nodes[i].at - middle).dot(along.turned_right()) > 0.0
+    if was_right == is_right or nodes[i - 1].grip is none { continue }
+    expect grip.is_in_front() == was_right
+    expect crossings.last() != grip.is_in_front()
+    crossings.push(grip.is_in_front())
+  }
+
+  expect crossings.size == 12
+}

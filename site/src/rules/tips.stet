@@ -1,0 +1,128 @@
+// What a growing tip does in one tick of the garden's clock.
+import ./coil { Grip, Way }
+import ./path { spacing }
+import ./point { Point, toward, turn_between, up }
+import ./stem { Node, Search, Stem, Tip, is_wound_right, may_follow }
+import ./sweep { Support, Sweep, Touch, first_touch, supports_near }
+import ./wire { Wire }
+
+// The nodes to add to a stem, and what its tip does next.
+pub data Step { nodes: List<Node> = [], tip: Tip }
+
+// Returns none if the stem has nothing to do in this tick.
+pub fn next_step(stem: Stem, stems: [Stem], wires: [Wire], clock: Int) -> Step? {
+  claim if result is some(step) {
+    not stem.nodes.is_empty()
+      and is_wound_right(step.nodes)
+      and (step.nodes.is_empty() or may_follow(stem.nodes[stem.nodes.size - 1], step.nodes[0]))
+  }
+
+  end = try stem.nodes.last()
+  match stem.tip {
+    :searching(search) => feel(search, end.at, stems, wires)
+    :winding if clock % 2 == 0 => wind(stem, try end.grip, wires)
+    :curling(left) if clock % 3 == 0 => curl(stem, end.at, left)
+    else => none
+  }
+}
+
+fn feel(search: Search, root: Point, stems: [Stem], wires: [Wire]) -> Step {
+  // The tip takes hold as soon as it touches something, just where it touched, and not before.
+  spec found =
+    first_touch(search.sweep.feeler(root), supports_near(wires, root, search.sweep.leaving))
+  claim if found is some(touch) {
+    result.tip is :winding
+      and result.nodes.last()?.grip is some(grip)
+      and grip.wire == touch.support.wire
+      and grip.bead == touch.support.bead
+  } else {
+    result.tip is not :winding and every node in result.nodes { node.grip is none }
+  }
+
+  feeler = search.sweep.feeler(root)
+  supports = supports_near(wires, root, search.sweep.leaving)
+  touch = first_touch(feeler, supports) else return sweep_on(search, root)
+
+  // The feeler firms up as it lies, as far as the place where it touched.
+  var nodes = feeler[..touch.along].map(at => Node { at })
+  from = feeler[touch.along]
+  support = touch.support
+  way = better_way(support, toward((from - root).angle()), stems, wires[support.wire])
+  if nodes.is_empty() { nodes.push(Node { at: root.mix(from, 0.5) }) }
+  grip = Grip.first(wires, support.wire, support.bead, way, from)
+  nodes.push(Node { at: grip.position(wires[support.wire]), grip })
+  Step { nodes, tip: :winding }
+}
+
+// The feeler swings on, and now and then the stem behind it lengthens and bends toward the sky.
+fn sweep_on(search: Search, root: Point) -> Step {
+  if search.sweep.age >= search.dozes_at { return Step { tip: :dozing(search.sweep) } }
+
+  var next = search
+  next.sweep.age += 1
+  heading = search.sweep.heading
+  has_room = (root + toward(heading) * sweep.reach).margin() > 10.0
+  if next.stretch == 0 or next.sweep.age % ticks_per_stretch != 0 or not has_room {
+    return Step { tip: :searching(next) }
+  }
+
+  next.stretch -= 1
+  next.sweep.heading += 0.015 * turn_between(heading, up)
+  Step { nodes: [Node { at: root + toward(heading) * spacing }], tip: :searching(next) }
+}
+
+const ticks_per_stretch = 4
+
+// Sets a sweep going for long enough to use its stretch, and then to swing right round.
+pub fn search(sweep: Sweep, stretch: Size) -> Tip {
+  :searching(Search { sweep, stretch, dozes_at: sweep.age + stretch * ticks_per_stretch + 130 })
+}
+
+// A vine would rather go where there's bare wire, and upward, and on as it was heading.
+fn better_way(support: Support, heading: Point, stems: [Stem], wire: Wire) -> Way {
+  wound = wound_beads(stems, support.wire)
+  leaning = wire.direction_at(support.bead).dot(toward(up) + heading * 0.5)
+  forward = appeal(wound, support.bead + 1, min(support.bead + 41, wire.beads.size))
+  backward = appeal(wound, max(support.bead - 40, 0), support.bead)
+  if forward * (2.0 + leaning) >= backward * (2.0 - leaning) { :forward } else { :backward }
+}
+
+fn appeal(wound: Set<Int>, from: Int, to: Int) -> F64 {
+  var total = 0.0
+  for bead in from..to {
+    total += if wound.has(bead) { 0.1 } else { 1.0 }
+  }
+
+  total
+}
+
+// The beads of one wire that have a vine on them.
+pub fn wound_beads(stems: [Stem], wire: Int) -> Set<Int> {
+  var wound = Set<Int>()
+  for stem in stems {
+    for node in stem.nodes {
+      if node.grip is some(grip) and grip.wire == wire { wound.add(grip.bead) }
+    }
+  }
+
+  wound
+}
+
+fn wind(stem: Stem, grip: Grip, wires: [Wire]) -> Step {
+  if wires.get(grip.wire) is some(wire) and grip.next(wire) is some(next) {
+    return Step { nodes: [Node { at: next.position(wire), grip: next }], tip: :winding }
+  }
+
+  if stem.nodes.size > stem.vigor { return Step { tip: :curling(curl_nodes) } }
+  heading = stem.heading_at(stem.nodes.size - 1)
+  Step { tip: search(Sweep { heading, swing: 0.0, leaving: grip }, 6) }
+}
+
+const curl_nodes = 13
+
+// A vine that's spent ends in a flourish, which tightens as it goes.
+fn curl(stem: Stem, end: Point, left: Size) -> Step {
+  if left == 0 or stem.nodes.size < 2 { return Step { tip: :resting } }
+  heading = (end - stem.nodes[stem.nodes.size - 2].at).angle() - 0.055 * F64(curl_nodes - left)
+  Step { nodes: [Node { at: end + toward(heading) * spacing }], tip: :curling(left - 1) }
+}
