@@ -121,3 +121,41 @@ test "every vine is the same screw, whichever way its wire runs" {
 
   expect crossings.size == 12
 }
+
+test "no two leaves take the same space, and none covers a wire" (
+  wires: List<(Spot, Spot, Spot)>,
+  shoots: List<(Spot, Spot)>,
+  leaf_size: LeafSize,
+) {
+  var garden = Garden { ..tangle(wires, shoots), leaf_size }
+  garden.finish_growing()
+  blades = leaves.blades_near(garden.vines.stems, Point(0.0, 0.0), 9999.0)
+  for i, blade in blades {
+    expect blades[..i].all(
+      other => other.middle.distance(blade.middle) >= other.radius + blade.radius
+    )
+    expect garden.wires.all(
+      wire => wire.beads.all(bead => bead.distance(blade.middle) > blade.radius)
+    )
+  }
+}
+
+fn bunches(garden: Garden) -> List<Point> {
+  garden.vines.stems.flat_map(stem => stem.nodes.filter_map(node => node.bunch?.at))
+}
+
+test "cones form on the sunny side of a hedge, and all of them have light" {
+  sun: Sun = each(-70, 70)
+  rows = [400.0, 480.0, 560.0]
+  var garden = Garden { sun }
+  for x in rows {
+    garden.add_wire(upright(x))
+    garden.plant(shoot_at(x), vigor: 0)
+  }
+
+  garden.finish_growing()
+  sunny = bunches(garden).count(bunch => (bunch.x - 480.0) * F64(sun) > 0.0)
+  expect sunny >= 3 and sunny > 2 * (bunches(garden).size - sunny)
+  expect bunches(garden)
+    .all(bunch => cones.is_lit(garden.vines.stems, bunch, sun, garden.leaf_size))
+}

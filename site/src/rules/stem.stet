@@ -3,8 +3,19 @@ import ./coil { Grip }
 import ./point { Point, up }
 import ./sweep { Sweep }
 
+// A leaf opens at `first_angle`, and turns to `angle` as it grows. `born` is by the garden's clock.
+pub data Leaf { first_angle: F64, angle: F64, stalk: F64, size: F64, born: Size }
+
+pub type ConeCount = Int where 1 <= it <= 3
+
+// A few cones, which hang from the point `at`.
+pub data Bunch { at: Point, size: F64, count: ConeCount, born: Size }
+
 // A point of a stem. It has a grip if it's wound round a wire.
-pub data Node { at: Point, grip: Grip? = none }
+pub data Node { at: Point, grip: Grip? = none, leaves: List<Leaf> = [], bunch: Bunch? = none }
+
+// Leaves, cones and side shoots all grow from joints.
+pub fn is_joint(node: Int) -> Bool { node % 7 == 6 }
 
 // A node, by its stem's number and how far along that stem it is.
 pub data Place { stem: Size, node: Size }
@@ -18,8 +29,14 @@ pub type Tip = searching(Search) | dozing(Sweep) | winding | curling(left: Size)
 pub fn Tip.is_moving(self) -> Bool { self is :searching(_) | :winding | :curling(_) }
 
 // A side shoot has a parent. A stem that has more nodes than its `vigor` goes on to the end of its
-// wire, but doesn't look for another.
-pub data Stem { parent: Place? = none, nodes: List<Node>, tip: Tip, vigor: Size = 0 }
+// wire, but doesn't look for another. Its first `leafed` nodes have had their chance of leaves.
+pub data Stem {
+  parent: Place? = none,
+  nodes: List<Node>,
+  tip: Tip,
+  vigor: Size = 0,
+  leafed: Size = 0,
+}
 
 // Wherever two nodes in a row hold a wire, the second is the very next step of the coil.
 pub fn is_wound_right(nodes: [Node]) -> Bool {

@@ -1,5 +1,5 @@
 // All of a garden's stems, and the third rule: pruning removes exactly the growth beyond the cut.
-import ./stem { Node, Place, Stem, Tip, is_wound_right, may_follow }
+import ./stem { Bunch, Leaf, Node, Place, Stem, Tip, is_wound_right, may_follow }
 
 // A stem that's pruned away stays in the list with no nodes, so that the others keep their numbers.
 pub type Vines { pub readonly stems: List<Stem> }
@@ -39,6 +39,17 @@ pub fn Vines.extend(edit self, index: Size, nodes: [Node], tip: Tip) {
   edit stem = @stems[index]
   stem.nodes.extend(nodes)
   stem.tip = tip
+}
+
+// Gives these leaves to the first node of a stem that hasn't had its turn.
+pub fn Vines.leaf_out(edit self, index: Size, take leaves: List<Leaf>) {
+  edit stem = @stems[index]
+  stem.nodes[stem.leafed].leaves = leaves
+  stem.leafed += 1
+}
+
+pub fn Vines.hang(edit self, place: Place, bunch: Bunch) {
+  @stems[place.stem].nodes[place.node].bunch = bunch
 }
 
 // A node is beyond a cut if the way from it down to the root leads through the cut.

@@ -1,0 +1,105 @@
+// Leaves come in pairs at a stem's joints, and each turns toward the most open space on its side.
+import math { pi }
+import ./chance { chance }
+import ./point { Point, toward }
+import ./stem { Leaf, Place, Stem }
+import ./wire { Wire }
+
+// The length of a full-grown blade.
+pub type LeafSize = Int where 14 <= it <= 56
+
+// The space that a leaf takes up.
+pub data Blade { middle: Point, radius: F64 }
+
+pub fn blade_of(leaf: Leaf, joint: Point) -> Blade {
+  Blade {
+    middle: joint + toward(leaf.angle) * (leaf.stalk + 0.4 * leaf.size),
+    radius: 0.4 * leaf.size,
+  }
+}
+
+// The blades of all the leaves whose joints are within `range` of a point.
+pub fn blades_near(stems: [Stem], at: Point, range: F64) -> List<Blade> {
+  var blades = List<Blade>()
+  for stem in stems {
+    for node in stem.nodes {
+      if node.leaves.is_empty() or node.at.distance(at) > range { continue }
+      for leaf in node.leaves { blades.push(blade_of(leaf, node.at)) }
+    }
+  }
+
+  blades
+}
+
+// The leaves that there's room for at a joint.
+pub fn sprout(
+  stems: [Stem],
+  wires: [Wire],
+  place: Place,
+  full_size: LeafSize,
+  clock: Size,
+) -> List<Leaf> {
+  stem = stems[place.stem]
+  joint = stem.nodes[place.node].at
+  range = 3.0 * F64(full_size)
+  var obstacles = blades_near(stems, joint, range)
+
+  // Leaves keep off the wires too, so that the frame can still be read.
+  for wire in wires {
+    for bead in wire.beads {
+      if bead.distance(joint) < range { obstacles.push(Blade { middle: bead, radius: 2.0 }) }
+    }
+  }
+
+  // The last leaves of a stem that has stopped are its youngest, and stay small.
+  youth = if stem.tip.is_moving() {
+    1.0
+  } else {
+    min(0.5 + F64(stem.nodes.size - place.node) / 30.0, 1.0)
+  }
+
+  var leaves = List<Leaf>()
+  for side in [-1, 1] {
+    size = F64(full_size) * youth * (0.65 + 0.45 * chance(place.stem, place.node, side))
+    outward = stem.heading_at(place.node) + F64(side) * 0.42 * pi
+    bud = Leaf { first_angle: outward, angle: outward, stalk: 3.0 + 0.3 * size, size, born: clock }
+    leaf = fitted(bud, joint, obstacles) else continue
+    obstacles.push(blade_of(leaf, joint))
+    leaves.push(leaf)
+  }
+
+  leaves
+}
+
+// Turns a bud to where it has the most room. If it doesn't fit there, a smaller leaf may.
+fn fitted(bud: Leaf, joint: Point, obstacles: [Blade]) -> Leaf? {
+  for share in [1.0, 0.7] {
+    choices = turns.map(turn => Leaf { ..bud, angle: bud.angle + turn, size: bud.size * share })
+    best = try choices.max_by(leaf => room(blade_of(leaf, joint), obstacles))
+    if room(blade_of(best, joint), obstacles) >= 0.0 { return best }
+  }
+
+  none
+}
+
+const turns = [0.0, -0.25, 0.25, -0.5, 0.5, -0.75, 0.75, -1.0, 1.0]
+
+// The gap between a blade and whatever is nearest, which may be the edge of the sheet.
+fn room(blade: Blade, obstacles: [Blade]) -> F64 {
+  var nearest = blade.middle.margin()
+  for other in obstacles {
+    nearest = min(nearest, other.middle.distance(blade.middle) - other.radius)
+  }
+
+  nearest - blade.radius
+}
+
+test "a leaf turns away from its neighbor" {
+  bud = Leaf { first_angle: 0.0, angle: 0.0, stalk: 10.0, size: 30.0, born: 0 }
+  joint = Point(300.0, 300.0)
+  above = Blade { middle: Point(322.0, 290.0), radius: 12.0 }
+  below = Blade { middle: Point(322.0, 310.0), radius: 12.0 }
+  expect fitted(bud, joint, [above])?.angle == 1.0
+  expect fitted(bud, joint, [below])?.angle == -1.0
+  expect fitted(bud, joint, [above, below]) is none
+}
