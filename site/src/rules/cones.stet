@@ -22,12 +22,13 @@ pub fn is_lit(stems: [Stem], at: Point, sun: Sun, leaf_size: LeafSize) -> Bool {
   not blades_near(stems, at, shadow_lengths * F64(leaf_size)).any(blade => shades(blade, at, sun))
 }
 
-// The bunch that forms at a joint, if it's up on a wire and has both light and room.
+// The bunch that forms at a joint, if it has both light and room. A plant's foot bears none.
 pub fn form(stems: [Stem], place: Place, sun: Sun, leaf_size: LeafSize, clock: Size) -> Bunch? {
   claim if result is some(bunch) { is_lit(stems, bunch.at, sun, leaf_size) }
 
   joint = stems[place.stem].nodes[place.node]
-  if joint.grip is none or joint.bunch is not none { return none }
+  is_foot = joint.grip is none and stems[place.stem].parent is none
+  if is_foot or joint.bunch is not none { return none }
 
   luck = chance(place.stem, place.node)
   size = (7.0 + 0.6 * F64(leaf_size)) * (0.85 + 0.3 * luck)

@@ -57,7 +57,18 @@ pub fn Stem.heading_at(self, node: Int) -> F64 {
   (@nodes[min(node + 2, @nodes.size - 1)].at - @nodes[max(node - 2, 0)].at).angle()
 }
 
+// The soft end of the stem, if it has one.
+pub fn Stem.feeler(self) -> List<Point> {
+  end = @nodes.last() else return []
+  match @tip {
+    :searching(search) => search.sweep.feeler(end.at)
+    :dozing(sweep) => sweep.feeler(end.at)
+    :winding | :curling(_) | :resting => []
+  }
+}
+
 // The stem with no more than `size` nodes. If that takes off its tip, it grows no further.
 pub fn Stem.cut_to(self, size: Size) -> Stem {
-  if size < @nodes.size { Stem { ..self, nodes: @nodes[..size], tip: :resting } } else { self }
+  if size >= @nodes.size { return self }
+  Stem { ..self, nodes: @nodes[..size], tip: :resting, leafed: min(@leafed, size) }
 }

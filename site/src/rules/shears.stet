@@ -1,0 +1,146 @@
+// Snipping a vine, pulling one up, and taking down a wire.
+import math { pi }
+import ./garden { Garden }
+import ./point { Point }
+import ./stem { Node, Place, Stem, is_joint }
+import ./sweep { Sweep }
+import ./tips
+import ./vines { Vines }
+
+pub type Job = snip(Place) | pull_up(root: Place) | take_down(wire: Size)
+
+// The node that's nearest a point. A feeler counts as part of its stem's last node.
+fn nearest_node(vines: Vines, at: Point, within: F64) -> Place? {
+  var nearest: Place? = none, least = within
+  for index, stem in vines.stems {
+    for node, point in stem.nodes.map(it => it.at) + stem.feeler() {
+      if point.distance(at) >= least { continue }
+      least = point.distance(at)
+      nearest = Place { stem: index, node: min(node, stem.nodes.size - 1) }
+    }
+  }
+
+  nearest
+}
+
+fn nearest_wire(garden: Garden, at: Point, within: F64) -> Size? {
+  var nearest: Size? = none, least = within
+  for index, wire in garden.wires {
+    for bead in wire.beads {
+      if bead.distance(at) >= least { continue }
+      least = bead.distance(at)
+      nearest = index
+    }
+  }
+
+  nearest
+}
+
+pub fn snip_at(garden: Garden, at: Point, within: F64) -> Job? {
+  :snip(try nearest_node(garden.vines, at, within))
+}
+
+// A wire comes before a vine, or one that's overgrown could never be picked.
+pub fn removal_at(garden: Garden, at: Point, within: F64) -> Job? {
+  if nearest_wire(garden, at, within) is some(wire) { return :take_down(wire) }
+  var place = try nearest_node(garden.vines, at, within)
+  while garden.vines.stems[place.stem].parent is some(parent) { place = parent }
+  :pull_up(Place { stem: place.stem, node: 0 })
+}
+
+// Where the job cuts. To free a wire, each stem is cut where it first took hold of it.
+fn Job.cuts(self, vines: Vines) -> List<Place> {
+  match self {
+    :snip(place) | :pull_up(place) => [place]
+    :take_down(wire) => {
+      var cuts = List<Place>()
+      for index, stem in vines.stems {
+        node = stem.nodes.find_where(it => it.grip?.wire == wire) else continue
+        cuts.push(Place { stem: index, node })
+      }
+
+      cuts
+    }
+  }
+}
+
+// How many of each stem's nodes the job would leave.
+pub fn Job.kept(self, vines: Vines) -> List<Size> {
+  var kept = vines.stems.map(stem => Size(stem.nodes.size))
+  for cut in @cuts(vines) {
+    for index, size in vines.kept_by(cut) { kept[index] = min(kept[index], size) }
+  }
+
+  kept
+}
+
+pub fn Job.carry_out(self, edit garden: Garden) {
+  match self {
+    :snip(cut) => snip(edit garden.vines, cut)
+    :pull_up(root) => garden.vines.prune(root)
+    :take_down(wire) => take_down(edit garden, wire)
+  }
+
+  // Light may now reach joints that were in the shade.
+  garden.ripened = 0
+}
+
+fn snip(edit vines: Vines, cut: Place) {
+  require vines.has(cut)
+
+  // Apart from the pruning, a snip only adds side shoots, and those grow from below the cut.
+  claim every index, size in (old vines).kept_by(cut) {
+    identical(vines.stems[index], (old vines).stems[index].cut_to(size))
+  }
+
+  claim every index in (old vines).stems.size..vines.stems.size {
+    vines.stems[index].parent is some(bud) and bud.stem == cut.stem and bud.node < cut.node
+  }
+
+  claim vines.stems.size
+    == (old vines).stems.size + (if bud_below(old vines, cut) is none { 0 } else { 2 })
+
+  woken = bud_below(vines, cut)
+  vines.prune(cut)
+  bud = woken else return
+  vines.add(side_shoot(vines, bud, -1.0))
+  vines.add(side_shoot(vines, bud, 1.0))
+}
+
+// The nearest joint below a cut that has never had side shoots.
+pub fn bud_below(vines: Vines, cut: Place) -> Place? {
+  claim if result is some(bud) { bud.stem == cut.stem and bud.node < cut.node }
+
+  for node in reverse 0..cut.node {
+    bud = Place { stem: cut.stem, node }
+    if is_joint(node) and not vines.stems.any(stem => stem.parent == bud) { return bud }
+  }
+
+  none
+}
+
+// A side shoot swings outward first, so that it doesn't fall straight back on its parent's wire.
+fn side_shoot(vines: Vines, bud: Place, side: F64) -> Stem {
+  joint = vines.node(bud)
+  sweep = Sweep {
+    heading: vines.stems[bud.stem].heading_at(bud.node) + side,
+    swing: if side > 0.0 { 0.0 } else { pi },
+    leaving: joint.grip,
+  }
+
+  Stem { parent: bud, nodes: [Node { at: joint.at }], tip: tips.search(sweep, 16), vigor: 120 }
+}
+
+// The stems that held the wire go back to searching from where they found it.
+fn take_down(edit garden: Garden, wire: Size) {
+  for cut in Job.take_down(wire).cuts(garden.vines) {
+    if not garden.vines.has(cut) { continue }
+    garden.vines.prune(cut)
+    if cut.node == 0 { continue }
+    heading = garden.vines.stems[cut.stem].heading_at(cut.node - 1)
+    garden.vines.extend(cut.stem, [], tips.search(Sweep { heading, swing: 0.0 }, 0))
+  }
+
+  // An empty wire stays in the list, so that the others keep their numbers.
+  garden.wires[wire].beads.clear()
+}

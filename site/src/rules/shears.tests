@@ -1,0 +1,79 @@
+// Two wires, 110 apart, with a vine on the left one.
+fn one_vine() -> Garden {
+  var garden = Garden {}
+  for x in [400.0, 510.0] { garden.add_wire([Point(x, 600.0), Point(x, 250.0)]) }
+  garden.plant([Point(400.0, 700.0), Point(400.0, 630.0)], vigor: 0)
+  garden.finish_growing()
+  garden
+}
+
+fn holds(stem: Stem, wire: Size) -> Bool { stem.nodes.any(node => node.grip?.wire == wire) }
+
+fn work(edit garden: Garden, job: Job?) {
+  (job else panic("there's nothing there")).carry_out(edit garden)
+}
+
+test "a snip wakes two side shoots, and one of them reaches the bare wire" {
+  var garden = one_vine()
+  work(edit garden, snip_at(garden, Point(400.0, 450.0), 15.0))
+  garden.finish_growing()
+  [parent, left, right] = garden.vines.stems else panic("there should be three stems")
+  expect parent.nodes.all(node => node.at.y > 445.0) and parent.nodes.any(node => node.at.y < 460.0)
+  expect left.parent == right.parent and not holds(left, 1) and holds(right, 1)
+}
+
+test "a joint's buds wake only once, and a cut below the first joint wakes none" {
+  var vines = one_vine().vines
+  snip(edit vines, Place { stem: 0, node: 46 })
+  snip(edit vines, Place { stem: 0, node: 44 })
+  expect vines.stems.map(stem => stem.parent?.node) == [none, 41, 41, 34, 34]
+  snip(edit vines, Place { stem: 0, node: 6 })
+  expect vines.stems.map(stem => stem.nodes.size) == [6, 0, 0, 0, 0]
+}
+
+test "a snip on a feeler takes off that tip" {
+  var garden = Garden {}
+  garden.plant([Point(400.0, 700.0), Point(400.0, 630.0)])
+  garden.finish_growing()
+  stem = garden.vines.stems[0]
+  expect snip_at(garden, stem.feeler()[17], 5.0)
+    == :snip(Place { stem: 0, node: stem.nodes.size - 1 })
+  expect snip_at(garden, Point(600.0, 600.0), 15.0) is none
+}
+
+test "pulling up a side shoot takes its whole plant, and leaves the wires" {
+  var garden = one_vine()
+  work(edit garden, snip_at(garden, Point(400.0, 450.0), 15.0))
+  garden.finish_growing()
+  work(edit garden, removal_at(garden, garden.vines.stems[1].nodes[14].at, 15.0))
+  expect garden.vines.stems.all(stem => stem.nodes.is_empty()) and garden.wires == one_vine().wires
+}
+
+test "a vine whose wire is taken down will climb a new one" {
+  var garden = one_vine()
+  work(edit garden, removal_at(garden, Point(403.0, 400.0), 15.0))
+  garden.finish_growing()
+  expect garden.wires.map(wire => wire.beads.size) == [0, 101]
+    and not holds(garden.vines.stems[0], 0)
+  garden.add_wire([Point(380.0, 600.0), Point(300.0, 250.0)])
+  garden.finish_growing()
+  expect garden.vines.stems[0].nodes.any(
+    node => node.grip?.wire == 2 and not node.leaves.is_empty()
+  )
+}
+
+test "any job, at any moment, takes just what it said it would" (jobs: List<(Bool, u8, u8, u8)>) {
+  var garden = one_vine()
+  for (is_snip, across, along, ticks) in jobs {
+    at = Point(350.0 + F64(across), 300.0 + F64(along))
+    job = (if is_snip { snip_at(garden, at, 200.0) } else { removal_at(garden, at, 20.0) })
+      else continue
+    before = garden.vines
+    job.carry_out(edit garden)
+    for index, size in job.kept(before) {
+      expect garden.vines.stems[index].nodes == before.stems[index].nodes[..size]
+    }
+
+    for _ in 0..ticks { garden.tick() }
+  }
+}
