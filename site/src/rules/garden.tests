@@ -1,5 +1,3 @@
-import ./sweep
-
 fn upright(x: F64) -> List<Point> { [Point(x, 600.0), Point(x, 250.0)] }
 
 fn shoot_at(x: F64) -> List<Point> { [Point(x, 700.0), Point(x, 665.0)] }

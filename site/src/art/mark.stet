@@ -1,0 +1,43 @@
+// A picture is a list of marks, from the back to the front. They say nothing about how they're
+// painted, so the screen and the saved files all show the same thing.
+import ../rules/point { Point }
+
+// What a color is for. Each paper has its own color for every ink.
+pub type Ink =
+  | paper
+  | outline
+  | twine
+  | lettering
+  | stem
+  | stem_behind
+  | dark_leaf
+  | leaf
+  | light_leaf
+  | young_leaf
+  | vein
+  | cone
+  | cone_shade
+
+pub type Shade = dark | middling | light
+
+pub type Figure = leaf(has_five_lobes: Bool, shade: Shade) | cone | bud | peg
+
+// A smooth line. Its ends are exact, and it bends round the points between them.
+pub data Strand { points: List<Point>, width: F64, ink: Ink, is_outlined: Bool = true }
+
+// A figure whose foot is at `at`, and which points along `angle`.
+pub data Stamp { figure: Figure, at: Point, angle: F64 = 0.0, size: F64 }
+
+pub type Mark = strand(Strand) | stamp(Stamp)
+
+// How much wider than a strand its outline is.
+pub const outline_width = 1.5
+
+// The strand is a chain of curves. This is where the one that bends round point `i` ends.
+pub fn Strand.curve_end(self, i: Int) -> Point {
+  if i + 2 >= @points.size {
+    @points[@points.size - 1]
+  } else {
+    @points[i].mix(@points[i + 1], 0.5)
+  }
+}

@@ -1,0 +1,119 @@
+// Paints marks on a canvas.
+import browser
+import ../rules/point { sheet_height, sheet_width }
+import ./figures { box_corner, box_width }
+import ./mark { Figure, Mark, Stamp, Strand, outline_width }
+import ./paper { Paper }
+
+// `scale` is how many of the canvas's pixels there are to one unit of the sheet.
+pub data Painter { pen: CanvasRenderingContext2D, paper: Paper, scale: F64 }
+
+// Wipes a canvas and fits the sheet to it.
+pub fn Painter.new(canvas: HTMLCanvasElement, pixels_across: Int, paper: Paper) -> Painter? {
+  scale = F64(pixels_across) / sheet_width
+  if canvas.width != pixels_across {
+    canvas.width = pixels_across
+    canvas.height = (sheet_height * scale).floor()
+  }
+
+  pen = try canvas.get_context("2d")
+  pen.set_transform(scale, 0, 0, scale, 0, 0)
+  pen.clear_rect(0, 0, sheet_width, sheet_height)
+  pen.line_join = :round
+  Painter { pen, paper, scale }
+}
+
+pub fn Painter.paint_paper(self) {
+  @pen.fill_style = @paper.color(:paper)
+  @pen.fill_rect(0, 0, sheet_width, sheet_height)
+}
+
+pub fn Painter.paint(self, marks: [Mark]) {
+  for mark in marks {
+    match mark {
+      :strand(strand) => @paint_strand(strand)
+      :stamp(stamp) => @paint_stamp(stamp)
+    }
+  }
+}
+
+fn Painter.paint_strand(self, strand: Strand) {
+  [first, .., last] = strand.points else return
+  @pen.begin_path()
+  @pen.move_to(first.x, first.y)
+  for i in 1..strand.points.size - 1 {
+    end = strand.curve_end(i)
+    @pen.quadratic_curve_to(strand.points[i].x, strand.points[i].y, end.x, end.y)
+  }
+
+  @pen.line_to(last.x, last.y)
+
+  // The outline has no ends, so that one strand joins the next without a seam.
+  if strand.is_outlined {
+    @pen.line_cap = :butt
+    @pen.line_width = strand.width + outline_width
+    @pen.stroke_style = @paper.color(:outline)
+    @pen.stroke()
+  }
+
+  @pen.line_cap = :round
+  @pen.line_width = strand.width
+  @pen.stroke_style = @paper.color(strand.ink)
+  @pen.stroke()
+}
+
+fn Painter.paint_stamp(self, stamp: Stamp) {
+  zoom = stamp.size / figures.length
+  image = sprite(stamp.figure, @paper, box_width * zoom * @scale)
+  @pen.save()
+  @pen.translate(stamp.at.x, stamp.at.y)
+  @pen.rotate(stamp.angle)
+  @pen.draw_image(
+    image,
+    box_corner.x * zoom,
+    box_corner.y * zoom,
+    box_width * zoom,
+    box_width * zoom,
+  )
+  @pen.restore()
+}
+
+// Filling hundreds of toothed leaves in every frame would be slow. So each figure is drawn once at
+// each of a few sizes, and copied from there.
+var sprites = Map<(Figure, Paper, Int), HTMLCanvasElement>()
+
+fn sprite(figure: Figure, paper: Paper, shown_pixels: F64) -> HTMLCanvasElement {
+  var pixels = 16
+  while F64(pixels) < 1.3 * shown_pixels { pixels += pixels / 2 }
+  if @sprites.get((figure, paper, pixels)) is some(image) { return image }
+
+  image = draw_figure(figure, paper, pixels)
+  @sprites[(figure, paper, pixels)] = image
+  image
+}
+
+fn draw_figure(figure: Figure, paper: Paper, pixels: Int) -> HTMLCanvasElement {
+  image = document.create_element("canvas")
+  image.width = pixels
+  image.height = pixels
+  pen = image.get_context("2d") else return image
+  pen.scale(F64(pixels) / box_width, F64(pixels) / box_width)
+  pen.translate(-box_corner.x, -box_corner.y)
+  pen.line_join = :round
+  pen.line_cap = :round
+  for part in figures.parts_of(figure) {
+    path = Path2D(part.path)
+    if part.fill is some(ink) {
+      pen.fill_style = paper.color(ink)
+      pen.fill(path)
+    }
+
+    if part.stroke is some(ink) {
+      pen.stroke_style = paper.color(ink)
+      pen.line_width = part.width
+      pen.stroke(path)
+    }
+  }
+
+  image
+}

@@ -1,0 +1,28 @@
+// The papers that a label can be printed on, and their inks.
+import ./mark { Ink }
+
+pub table Paper | label: Str {
+  pale          | "Pale"
+  amber         | "Amber"
+  stout         | "Stout"
+  woodcut       | "Woodcut"
+}
+
+pub fn Paper.color(self, ink: Ink) -> Literal { colors(ink)[Int(self)] }
+
+// Each row has a color for each paper, in order.
+table colors(ink: Ink) -> [Literal; 4] {
+  :paper       => ["#f6efd9", "#9c421c", "#1c1410", "#ffffff"]
+  :outline     => ["#27351c", "#26190c", "#0b1208", "#111111"]
+  :twine       => ["#a9683a", "#f3dcae", "#d9954a", "#111111"]
+  :lettering   => ["#4a2a16", "#fbeccb", "#ecd29a", "#111111"]
+  :stem        => ["#a9c84f", "#b5cc58", "#b5d45e", "#ffffff"]
+  :stem_behind => ["#5f8a34", "#6d8c36", "#5c8a3a", "#111111"]
+  :dark_leaf   => ["#2f5f35", "#2f5429", "#24523a", "#ffffff"]
+  :leaf        => ["#457d3c", "#4a722f", "#357044", "#ffffff"]
+  :light_leaf  => ["#659a45", "#6e9039", "#55924d", "#ffffff"]
+  :young_leaf  => ["#8db653", "#98b04a", "#80b35b", "#ffffff"]
+  :vein        => ["#c3d98c", "#d2d98a", "#b4d590", "#111111"]
+  :cone        => ["#e3e583", "#f7e891", "#f0e98e", "#ffffff"]
+  :cone_shade  => ["#bcc95a", "#d6c65e", "#c6cc62", "#ffffff"]
+}
