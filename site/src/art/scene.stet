@@ -118,16 +118,16 @@ fn Layers.add_leaf(edit self, leaf: Leaf, joint: Point, luck: F64, clock: Int) {
   @leaves.push(:stamp(Stamp { figure, at: foot, angle, size: leaf.size * growth }))
 }
 
-// The first cone hangs straight down, in front of any others, which splay to each side of it.
+// Each cone has its own stalk. The first hangs lowest, in front of the others, which splay out.
 fn Layers.add_bunch(edit self, bunch: Bunch, joint: Point, clock: Int) {
   growth = unfolded(bunch.born, clock)
-  at = joint.mix(bunch.at, growth)
-  arch = Point(at.x, at.y - 0.35 * bunch.size * growth)
-  @leaves.push(:strand(Strand { points: [joint, arch, at], width: 1.0, ink: :stem }))
-  outward = (joint.x - bunch.at.x).sign()
+  outward = (bunch.at.x - joint.x).sign()
   for cone in reverse 0..bunch.count {
-    angle = down + outward * [0.08, 0.8, -0.62][cone]
-    size = bunch.size * growth * [1.0, 0.86, 0.74][cone]
-    @cones.push(:stamp(Stamp { figure: :cone, at, angle, size }))
+    (aside, share) = [(0.0, 1.0), (0.4, 0.85), (-0.36, 0.72)][cone]
+    at = joint.mix(bunch.at + Point(outward * aside, -aside.abs()) * bunch.size, growth)
+    arch = Point(joint.mix(at, 0.75).x, at.y - 0.45 * bunch.size * growth)
+    angle = down - outward * (0.08 + 1.3 * aside)
+    @leaves.push(:strand(Strand { points: [joint, arch, at], width: 0.9, ink: :stem }))
+    @cones.push(:stamp(Stamp { figure: :cone, at, angle, size: bunch.size * share * growth }))
   }
 }

@@ -5,7 +5,7 @@
 import ./point { Point }
 import ./wire { Wire }
 
-pub const radius = 5.6
+pub const radius = 6.4
 
 pub type Hour = Int where 0 <= it < 12
 

@@ -34,7 +34,7 @@ pub fn form(stems: [Stem], place: Place, sun: Sun, leaf_size: LeafSize, clock: S
   size = (7.0 + 0.6 * F64(leaf_size)) * (0.85 + 0.3 * luck)
   sunny_side = if sun < 0 { -1.0 } else { 1.0 }
   for side in [sunny_side, -sunny_side] {
-    at = joint.at + Point(side * 0.95, -0.2) * size
+    at = joint.at + Point(side * 1.15, -0.1) * size
     if at.margin() > 1.5 * size
         and is_lit(stems, at, sun, leaf_size)
         and has_room(stems, at, size) {

@@ -14,7 +14,7 @@ pub data Blade { middle: Point, radius: F64 }
 pub fn blade_of(leaf: Leaf, joint: Point) -> Blade {
   Blade {
     middle: joint + toward(leaf.angle) * (leaf.stalk + 0.4 * leaf.size),
-    radius: 0.4 * leaf.size,
+    radius: 0.52 * leaf.size,
   }
 }
 
@@ -41,15 +41,12 @@ pub fn sprout(
 ) -> List<Leaf> {
   stem = stems[place.stem]
   joint = stem.nodes[place.node].at
-  range = 3.0 * F64(full_size)
+  range = 3.6 * F64(full_size)
   var obstacles = blades_near(stems, joint, range)
 
-  // Leaves keep off the wires too, so that the frame can still be read.
-  for wire in wires {
-    for bead in wire.beads {
-      if bead.distance(joint) < range { obstacles.push(Blade { middle: bead, radius: 2.0 }) }
-    }
-  }
+  // Leaves keep off the wires and their own stem too, so that the frame can still be read.
+  for wire in wires { obstacles += specks_near(wire.beads, joint, range) }
+  obstacles += specks_near(stem.nodes.map(node => node.at), joint, range)
 
   // The last leaves of a stem that has stopped are its youngest, and stay small.
   youth = if stem.tip.is_moving() {
@@ -60,9 +57,9 @@ pub fn sprout(
 
   var leaves = List<Leaf>()
   for side in [-1, 1] {
-    size = F64(full_size) * youth * (0.65 + 0.45 * chance(place.stem, place.node, side))
-    outward = stem.heading_at(place.node) + F64(side) * 0.42 * pi
-    bud = Leaf { first_angle: outward, angle: outward, stalk: 3.0 + 0.3 * size, size, born: clock }
+    size = F64(full_size) * youth * (0.6 + 0.5 * chance(place.stem, place.node, side))
+    outward = stem.heading_at(place.node) + F64(side) * 0.36 * pi
+    bud = Leaf { first_angle: outward, angle: outward, stalk: 5.0 + 0.36 * size, size, born: clock }
     leaf = fitted(bud, joint, obstacles) else continue
     obstacles.push(blade_of(leaf, joint))
     leaves.push(leaf)
@@ -71,17 +68,29 @@ pub fn sprout(
   leaves
 }
 
+fn specks_near(line: [Point], at: Point, range: F64) -> List<Blade> {
+  line.filter(point => point.distance(at) < range).map(middle => Blade { middle, radius: 2.0 })
+}
+
 // Turns a bud to where it has the most room. If it doesn't fit there, a smaller leaf may.
 fn fitted(bud: Leaf, joint: Point, obstacles: [Blade]) -> Leaf? {
   for share in [1.0, 0.7] {
-    choices = turns.map(turn => Leaf { ..bud, angle: bud.angle + turn, size: bud.size * share })
-    best = try choices.max_by(leaf => room(blade_of(leaf, joint), obstacles))
+    choices = turns.map(turn => Leaf {
+      ..bud,
+      angle: bud.angle + turn,
+      stalk: bud.stalk * share,
+      size: bud.size * share,
+    })
+
+    best = try choices.max_by(leaf => min(room(blade_of(leaf, joint), obstacles), ample_room))
     if room(blade_of(best, joint), obstacles) >= 0.0 { return best }
   }
 
   none
 }
 
+// A leaf turns no further than it has to for this much room, so the smaller turns come first.
+const ample_room = 5.0
 const turns = [0.0, -0.25, 0.25, -0.5, 0.5, -0.75, 0.75, -1.0, 1.0]
 
 // The gap between a blade and whatever is nearest, which may be the edge of the sheet.

@@ -26,9 +26,9 @@ test "a joint's buds wake only once, and a cut below the first joint wakes none"
   var vines = one_vine().vines
   snip(edit vines, Place { stem: 0, node: 46 })
   snip(edit vines, Place { stem: 0, node: 44 })
-  expect vines.stems.map(stem => stem.parent?.node) == [none, 41, 41, 34, 34]
-  snip(edit vines, Place { stem: 0, node: 6 })
-  expect vines.stems.map(stem => stem.nodes.size) == [6, 0, 0, 0, 0]
+  expect vines.stems.map(stem => stem.parent?.node) == [none, 39, 39, 29, 29]
+  snip(edit vines, Place { stem: 0, node: 9 })
+  expect vines.stems.map(stem => stem.nodes.size) == [9, 0, 0, 0, 0]
 }
 
 test "a snip on a feeler takes off that tip" {

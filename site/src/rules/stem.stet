@@ -15,7 +15,7 @@ pub data Bunch { at: Point, size: F64, count: ConeCount, born: Size }
 pub data Node { at: Point, grip: Grip? = none, leaves: List<Leaf> = [], bunch: Bunch? = none }
 
 // Leaves, cones and side shoots all grow from joints.
-pub fn is_joint(node: Int) -> Bool { node % 7 == 6 }
+pub fn is_joint(node: Int) -> Bool { node % 10 == 9 }
 
 // A node, by its stem's number and how far along that stem it is.
 pub data Place { stem: Size, node: Size }

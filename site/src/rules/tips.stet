@@ -113,14 +113,17 @@ fn wind(stem: Stem, grip: Grip, wires: [Wire]) -> Step {
     return Step { nodes: [Node { at: next.position(wire), grip: next }], tip: :winding }
   }
 
-  if stem.nodes.size > stem.vigor { return Step { tip: :curling(curl_nodes) } }
+  if stem.nodes.size > stem.vigor {
+    return Step { tip: :curling(min(curl_nodes, stem.nodes.size / 9)) }
+  }
+
   heading = stem.heading_at(stem.nodes.size - 1)
   Step { tip: search(Sweep { heading, swing: 0.0, leaving: grip }, 6) }
 }
 
 const curl_nodes = 13
 
-// A vine that's spent ends in a flourish, which tightens as it goes.
+// A vine that's spent ends in a flourish, which tightens as it goes. A short vine has a short one.
 fn curl(stem: Stem, end: Point, left: Size) -> Step {
   if left == 0 or stem.nodes.size < 2 { return Step { tip: :resting } }
   heading = (end - stem.nodes[stem.nodes.size - 2].at).angle() - 0.055 * F64(curl_nodes - left)
