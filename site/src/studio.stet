@@ -1,18 +1,12 @@
 // The garden that's on the page, and its clock.
 import ./rules/garden { Garden, ticks_per_second }
-import ./rules/point { Point }
+import ./rules/lettering
 
 pub var garden = first_garden()
 pub live season = @garden.season()
 
 fn first_garden() -> Garden {
-  var first = Garden {}
-  for x in [300.0, 600.0, 900.0] {
-    first.add_wire([Point(x, 620.0), Point(300.0 + x / 2.0, 120.0)])
-    first.plant([Point(x - 40.0, 760.0), Point(x - 30.0, 710.0)])
-  }
-
-  first
+  lettering.spell("Hops") catch _ { Garden {} }
 }
 
 task grow {

@@ -1,5 +1,6 @@
 // The drawings of a leaf, a cone and so on. Each has its foot at the origin, and is 100 long
 // along the x axis.
+import ../rules/path { on_curve }
 import ../rules/point { Point, toward }
 import ./mark { Figure, Ink, Shade }
 
@@ -92,20 +93,16 @@ fn toothed(from: Point, bulge: Point, tip: Point) -> List<Point> {
   points + [tip]
 }
 
-fn on_curve(from: Point, bulge: Point, to: Point, share: F64) -> Point {
-  from.mix(bulge, share).mix(bulge.mix(to, share), share)
-}
-
 fn polygon(points: [Point]) -> Text { "M{points.map(pair).join("L")}Z" }
 
 fn veins(lobes: [Lobe]) -> Text {
-  var path = "M0 0L88 0M66 15L48 0L66 -15M78 9L66 0L78 -9"
+  var lines = "M0 0L88 0M66 15L48 0L66 -15M78 9L66 0L78 -9"
   for side in lobes {
     end = side.tip * 0.84
-    path.add("M{pair(end)}L0 0L{pair(Point(end.x, -end.y))}")
+    lines.add("M{pair(end)}L0 0L{pair(Point(end.x, -end.y))}")
   }
 
-  path
+  lines
 }
 
 // A cone is built from its point up to its stalk, so that each row of bracts laps over the last.

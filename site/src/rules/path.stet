@@ -53,3 +53,12 @@ fn is_nearly_straight(points: [Point]) -> Bool {
   sideways = chord.turned_right() / chord.length()
   points.all(point => (point - points[0]).dot(sideways).abs() < 0.025 * chord.length())
 }
+
+// A point on a curve that bends toward `bulge`, a `share` of the way along it.
+pub fn on_curve(from: Point, bulge: Point, to: Point, share: F64) -> Point {
+  from.mix(bulge, share).mix(bulge.mix(to, share), share)
+}
+
+pub fn curve(from: Point, bulge: Point, to: Point) -> List<Point> {
+  List.filled_by(33, i => on_curve(from, bulge, to, F64(i) / 32.0))
+}
