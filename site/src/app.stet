@@ -1,8 +1,30 @@
+import icons { Icon }
+import widgets/shortcuts
+import widgets/toasts
+import widgets/tooltips
+import ./bars { StatusBar, Toolbar }
+import ./commands
+import ./panel { Panel }
 import ./sheet { Sheet }
 
 view Page() {
-  <main>
-    <h1>"Hops Up the Wires"</h1>
-    <Sheet/>
-  </main>
+  var listener = shortcuts.Listener()
+
+  <div
+    class="page dark"
+    on.keydown={if @listener.press(event, commands.all) is some(action) { commands.run(action) }}
+  >
+    <header>
+      <h1><Icon name={icons.hop}/>"Hops Up the Wires"</h1>
+      <p>"String a frame, flick in shoots, grow a label."</p>
+    </header>
+    <main>
+      <Toolbar/>
+      <Sheet/>
+      <StatusBar/>
+    </main>
+    <Panel/>
+    <toasts.ToastList/>
+    <tooltips.Tooltips/>
+  </div>
 }

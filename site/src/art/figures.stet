@@ -123,5 +123,5 @@ fn bract(foot: Point, angle: F64, long: F64, wide: F64, fill: Ink) -> Part {
   across = toward(angle).turned_right() * wide
   left = "{pair(foot - across)} {pair(foot + along * 0.65 - across)} {pair(foot + along)}"
   right = "{pair(foot + along * 0.65 + across)} {pair(foot + across)} {pair(foot)}"
-  Part { path: "M{pair(foot)}C{left}C{right}Z", fill, stroke: :outline, width: 2.8 }
+  Part { path: "M{pair(foot)}C{left}C{right}Z", fill, stroke: :outline, width: 2.3 }
 }

@@ -8,7 +8,7 @@ import ./stem { Bunch, Place, Stem }
 pub type Sun = Int where -75 <= it <= 75
 
 // Light gets round a leaf that's further off than this many times its length.
-const shadow_lengths = 5.0
+const shadow_lengths = 3.5
 
 // Whether a leaf stands between a point and the sun. A cone hangs in front of the leaves that are
 // just where it is, so those don't count.
@@ -31,7 +31,7 @@ pub fn form(stems: [Stem], place: Place, sun: Sun, leaf_size: LeafSize, clock: S
   if is_foot or joint.bunch is not none { return none }
 
   luck = chance(place.stem, place.node)
-  size = (7.0 + 0.6 * F64(leaf_size)) * (0.85 + 0.3 * luck)
+  size = (7.0 + 0.72 * F64(leaf_size)) * (0.85 + 0.3 * luck)
   sunny_side = if sun < 0 { -1.0 } else { 1.0 }
   for side in [sunny_side, -sunny_side] {
     at = joint.at + Point(side * 1.15, -0.1) * size
@@ -52,7 +52,7 @@ pub fn form(stems: [Stem], place: Place, sun: Sun, leaf_size: LeafSize, clock: S
 
 fn has_room(stems: [Stem], at: Point, size: F64) -> Bool {
   not stems.any(
-    stem => stem.nodes.any(node => node.bunch is some(other) and other.at.distance(at) < 2.2 * size)
+    stem => stem.nodes.any(node => node.bunch is some(other) and other.at.distance(at) < 1.9 * size)
   )
 }
 

@@ -19,6 +19,10 @@ pub const ticks_to_unfold = 50
 // Leaves open this many nodes behind a tip that's still moving.
 const bare_nodes = 14
 
+// These keep a garden quick to draw, and small enough for a browser to store.
+const most_nodes = 14_000
+const most_beads = 10_000
+
 pub data Garden {
   wires: List<Wire> = [],
   vines: Vines = Vines(),
@@ -30,6 +34,12 @@ pub data Garden {
   ripened: Size = 0,
   // The tick by which the newest leaf or cone has its full size.
   settles_at: Size = 0,
+}
+
+pub fn Garden.is_full(self) -> Bool { @vines.stems.sum(stem => stem.nodes.size) >= most_nodes }
+
+pub fn Garden.has_wire_for(self, points: [Point]) -> Bool {
+  path.length(points) / path.spacing <= F64(most_beads - @wires.sum(wire => wire.beads.size))
 }
 
 // A new wire sets every dozing tip sweeping again.
@@ -77,7 +87,7 @@ pub fn Garden.tick(edit self) {
 
 fn Garden.advance_tip(edit self, index: Size) {
   step = tips.next_step(@vines.stems[index], @vines.stems, @wires, @clock) else return
-  @vines.extend(index, step.nodes, step.tip)
+  @vines.extend(index, step.nodes, if @is_full() { :resting } else { step.tip })
 }
 
 fn Garden.open_leaves(edit self, index: Size) {

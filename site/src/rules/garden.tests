@@ -157,3 +157,14 @@ test "cones form on the sunny side of a hedge, and all of them have light" {
   expect bunches(garden)
     .all(bunch => cones.is_lit(garden.vines.stems, bunch, sun, garden.leaf_size))
 }
+
+test "a garden stops growing when it's full, and its wire runs out" {
+  var garden = Garden {}
+  zigzag = List.filled_by(30, i => Point(100.0 + F64(i % 2) * 1000.0, 700.0 - F64(i) * 20.0))
+  expect garden.has_wire_for(zigzag)
+  garden.add_wire(zigzag)
+  expect not garden.has_wire_for(zigzag)
+  for _ in 0..10 { garden.plant([Point(100.0, 740.0), Point(100.0, 710.0)]) }
+  garden.finish_growing()
+  expect 14_000 <= garden.vines.stems.sum(stem => stem.nodes.size) <= 14_010
+}

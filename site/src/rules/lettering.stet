@@ -13,7 +13,7 @@ const line_gap = 0.42
 
 const area_width = 1000.0
 const area_height = 450.0
-const area_middle = 320.0
+const area_middle = 330.0
 
 pub type Refusal = blank | too_long | no_shape(Char)
 

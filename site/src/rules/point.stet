@@ -31,6 +31,10 @@ pub fn Point.turned_right(self) -> Point { Point(-@y, @x) }
 // How far the point is from the sheet's nearest edge. It's negative outside the sheet.
 pub fn Point.margin(self) -> F64 { min(min(@x, sheet_width - @x), min(@y, sheet_height - @y)) }
 
+pub fn Point.kept_on_sheet(self) -> Point {
+  Point(@x.clamp(0.0, sheet_width), @y.clamp(0.0, sheet_height))
+}
+
 // The shortest turn from one angle to another, which is positive if it's clockwise.
 pub fn turn_between(from: F64, to: F64) -> F64 { (to - from + pi).floor_mod(tau) - pi }
 

@@ -1,0 +1,29 @@
+// What the toolbar's buttons do. Each has a key too.
+import widgets/shortcuts { Command, Keys }
+import ./hand { Tool }
+import ./studio
+
+pub type Action = pick_up(Tool) | undo | redo | pause | finish | cancel
+
+fn command(id: Action, label: Str, keys: Keys) -> Command<Action> { Command { id, label, keys } }
+
+pub live all = [
+  command(:pick_up(:wire), "Wire", "1"),
+  command(:pick_up(:shoot), "Shoot", "2"),
+  command(:undo, "Undo", "mod+z"),
+  command(:redo, "Redo", "mod+shift+z"),
+  command(:pause, if studio.is_paused { "Resume" } else { "Pause" }, "p"),
+  command(:finish, "Finish growing", "f"),
+  command(:cancel, "Drop a stroke", "escape"),
+]
+
+pub fn run(action: Action) {
+  match action {
+    :pick_up(tool) => hand.pick_up(tool)
+    :undo => studio.undo()
+    :redo => studio.redo()
+    :pause => studio.pause_or_resume()
+    :finish => studio.finish_growing()
+    :cancel => hand.cancel()
+  }
+}

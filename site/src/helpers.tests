@@ -1,0 +1,42 @@
+// Helpers for the page's tests. Positions are the sheet's own, from (0, 0) to (1200, 800).
+import test_tabs { BrowserTab, css, open_tab }
+
+pub fn open_page() -> BrowserTab {
+  tab = open_tab("/")
+  tab.set_frame_rate(4)
+  tab
+}
+
+fn pixels_per_unit(tab: BrowserTab) -> F64 { tab.bounding_box(css("canvas")).width / 1200.0 }
+
+pub fn color_at(tab: BrowserTab, x: F64, y: F64) -> Text {
+  scale = pixels_per_unit(tab)
+  color = tab.color_at(css("canvas"), x * scale, y * scale)
+  "#{color.r.hex(2)}{color.g.hex(2)}{color.b.hex(2)}"
+}
+
+pub const bare_paper = "#f6efd9"
+pub const twine = "#a9683a"
+
+pub fn open_empty() -> BrowserTab {
+  tab = open_page()
+  tab.click("Empty")
+  tab
+}
+
+pub fn point_at(tab: BrowserTab, x: F64, y: F64) {
+  scale = pixels_per_unit(tab)
+  tab.point_at(css("canvas"), x * scale, y * scale)
+}
+
+pub fn drag(tab: BrowserTab, x: F64, y: F64, to_x: F64, to_y: F64) {
+  point_at(tab, x, y)
+  tab.pointer_down()
+  point_at(tab, to_x, to_y)
+  tab.pointer_up()
+}
+
+pub fn tap(tab: BrowserTab, x: F64, y: F64) { drag(tab, x, y, x, y) }
+
+pub fn tally(tab: BrowserTab) -> Text { tab.texts(css(".tally")).join("") }
+pub fn status(tab: BrowserTab) -> Text { tab.texts(css("footer strong")).join("") }
