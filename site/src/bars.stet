@@ -11,6 +11,8 @@ pub view Toolbar() {
     <div class="tools" role="group" aria-label="Tools">
       <ToolButton tool={:wire} icon={icons.spline}/>
       <ToolButton tool={:shoot} icon={icons.sprout}/>
+      <ToolButton tool={:snip} icon={icons.scissors}/>
+      <ToolButton tool={:remove} icon={icons.eraser}/>
     </div>
     <div>
       <IconButton action={:pause} icon={if studio.is_paused { icons.play } else { icons.pause }}/>

@@ -10,6 +10,8 @@ fn command(id: Action, label: Str, keys: Keys) -> Command<Action> { Command { id
 pub live all = [
   command(:pick_up(:wire), "Wire", "1"),
   command(:pick_up(:shoot), "Shoot", "2"),
+  command(:pick_up(:snip), "Snip", "3"),
+  command(:pick_up(:remove), "Remove", "4"),
   command(:undo, "Undo", "mod+z"),
   command(:redo, "Redo", "mod+shift+z"),
   command(:pause, if studio.is_paused { "Resume" } else { "Pause" }, "p"),

@@ -1,12 +1,17 @@
 // The tool that someone holds, and the gesture that they're making with it.
 import widgets/toasts
+import ./art/mark { Mark }
+import ./art/scene
 import ./rules/path
 import ./rules/point { Point }
+import ./rules/shears { Job }
 import ./studio
 
 pub table Tool | hint: Str {
   wire         | "Drag to string a wire. One that's nearly straight pulls taut."
   shoot        | "Flick a shoot in beneath a wire, or just tap there."
+  snip         | "Tap a vine to cut it there. Two side shoots wake below the cut."
+  remove       | "Tap a wire to take it down, or a vine's foot to pull it up."
 }
 
 // Anything shorter is a tap.
@@ -18,19 +23,49 @@ pub data Stroke { pointer: Int, points: List<Point> }
 pub var tool = Tool.wire
 pub var stroke: Stroke? = none
 
+// `reach` is how near to `at` something has to be for a tool to work on it.
+pub data Aim { at: Point, reach: F64 }
+
+pub var aim: Aim? = none
+
+// What the tool would do where it's aimed.
+pub live job: Job? = match (@tool, @aim) {
+  (:snip, some(aim)) => shears.snip_at(studio.garden, aim.at, aim.reach)
+  (:remove, some(aim)) => shears.removal_at(studio.garden, aim.at, aim.reach)
+  else => none
+}
+
+// What was last cut off, and how far it has fallen, from 0 to 1.
+pub var cutting = List<Mark>()
+pub var fallen = 1.0
+
 pub fn pick_up(chosen: Tool) {
   cancel()
   @tool = chosen
 }
 
-pub fn cancel() { @stroke = none }
-
-pub fn press(pointer: Int, at: Point) {
-  if @stroke is none { @stroke = Stroke { pointer, points: [at] } }
+pub fn cancel() {
+  @stroke = none
+  @aim = none
 }
 
-pub fn move(pointer: Int, at: Point) {
-  if edit @stroke is some(stroke) and stroke.pointer == pointer { stroke.points.push(at) }
+pub fn leave() {
+  if @stroke is none { @aim = none }
+}
+
+pub fn press(pointer: Int, to: Aim) {
+  if @stroke is not none { return }
+  @aim = to
+  @stroke = Stroke { pointer, points: [to.at] }
+}
+
+pub fn move(pointer: Int, to: Aim) {
+  if edit @stroke is some(stroke) {
+    if stroke.pointer != pointer { return }
+    stroke.points.push(to.at)
+  }
+
+  @aim = to
 }
 
 pub fn release(pointer: Int) {
@@ -39,6 +74,27 @@ pub fn release(pointer: Int) {
   match @tool {
     :wire => string_wire(points)
     :shoot => plant_shoot(points)
+    :snip | :remove => cut(@job else return)
+  }
+}
+
+fn cut(chosen: Job) {
+  @cutting = scene.taken_by(chosen, studio.garden)
+  studio.carry_out(chosen)
+
+  // The stump is still under the pointer, and shouldn't look as if it's the next to go.
+  @aim = none
+  let_fall()
+}
+
+action let_fall() {
+  restart if running
+
+  @fallen = 0.0
+  start = await Window.next_frame()
+  while @fallen < 1.0 {
+    now = await Window.next_frame()
+    @fallen = min((now - start) / 800.0, 1.0)
   }
 }
 

@@ -1,4 +1,4 @@
-import test_tabs { css, wait }
+import test_tabs { BrowserTab, css, wait }
 import ./helpers { bare_paper, color_at, drag, open_empty, point_at, status, tally, tap, twine }
 
 with test_tabs
@@ -76,4 +76,57 @@ test "nothing grows during a pause, and growth can be skipped" {
   expect tally(tab).ends_with("leaves")
   tab.click("Finish growing")
   expect status(tab) == "Full grown" and tab.is_disabled("Finish growing")
+}
+
+// Two vines, on wires at 400 and 800, which are full grown and paused.
+fn open_two_vines() -> BrowserTab {
+  tab = open_empty()
+  tab.click("Pause")
+  for x in [400.0, 800.0] { drag(tab, x, 600.0, x, 200.0) }
+  tab.click("Shoot")
+  for x in [400.0, 800.0] { drag(tab, x, 720.0, x, 620.0) }
+  tab.click("Finish growing")
+  tab
+}
+
+// The colors along a line across a vine.
+fn across(tab: BrowserTab, x: F64, y: F64) -> List<Text> {
+  [-35.0, -25.0, -15.0, -6.0, 6.0, 15.0, 25.0, 35.0].map(aside => color_at(tab, x + aside, y))
+}
+
+test "a snip shows what it will take, takes only that, and wakes two side shoots" {
+  tab = open_two_vines()
+  (above, below, other) =
+    (across(tab, 400.0, 300.0), across(tab, 400.0, 540.0), across(tab, 800.0, 300.0))
+  tab.click("Snip")
+  point_at(tab, 400.0, 420.0)
+  expect across(tab, 400.0, 300.0).has("#eeb08a") and across(tab, 400.0, 540.0) == below
+  tap(tab, 400.0, 420.0)
+  wait(2s)
+  expect across(tab, 400.0, 300.0).all(color => color == bare_paper)
+  expect color_at(tab, 400.0, 300.0) == twine
+  expect across(tab, 400.0, 540.0) == below and across(tab, 800.0, 300.0) == other
+  expect tally(tab).starts_with("2 wires · 2 vines · 2 side shoots")
+  tab.click("Undo")
+  expect across(tab, 400.0, 300.0) == above
+}
+
+test "a snip that misses, or slides off its vine, does nothing" {
+  tab = open_two_vines()
+  before = tally(tab)
+  tab.click("Snip")
+  tap(tab, 600.0, 420.0)
+  drag(tab, 400.0, 420.0, 600.0, 420.0)
+  expect tally(tab) == before
+}
+
+test "Remove takes down a wire, or pulls up a vine" {
+  tab = open_two_vines()
+  tab.click("Remove")
+  tap(tab, 400.0, 420.0)
+  expect tally(tab).starts_with("1 wire · 2 vines")
+  tap(tab, 800.0, 700.0)
+  wait(2s)
+  expect tally(tab).starts_with("1 wire · 1 vine ·")
+  expect color_at(tab, 400.0, 300.0) == bare_paper and color_at(tab, 800.0, 300.0) == twine
 }

@@ -3,8 +3,9 @@ import browser
 import ./art/mark { Mark, Strand }
 import ./art/painter { Painter }
 import ./art/scene
-import ./hand
+import ./hand { Aim }
 import ./rules/point { Point, sheet_width }
+import ./rules/shears { Job, bud_below }
 import ./rules/wire { Wire }
 import ./studio
 
@@ -19,6 +20,7 @@ fn sketch() -> List<Mark> {
   match hand.tool {
     :wire => scene.strung(Wire { beads: points })
     :shoot => [:strand(Strand { points, width: 3.0, ink: :stem })]
+    :snip | :remove => []
   }
 }
 
@@ -30,16 +32,36 @@ fn attach(element: HTMLCanvasElement) {
 }
 
 task repaint {
-  restart on @marks, hand.stroke, @pixels_across, @canvas is none
+  restart on @marks, hand.stroke, hand.job, hand.fallen, @pixels_across, @canvas is none
 
-  painter = Painter(@canvas else return, @pixels_across, :pale) else return
+  painter = Painter(@canvas else return, @pixels_across, :living(:pale)) else return
   painter.paint_paper()
   painter.paint(@marks)
   painter.paint(sketch())
+  if hand.job is some(job) { paint_job(painter, job) }
+  if hand.fallen < 1.0 { paint_cutting(painter) }
 }
 
-fn position(event: PointerEvent) -> Point {
-  (Point(event.x, event.y) * (sheet_width / event.width)).kept_on_sheet()
+// Shows what a job would take, and for a snip, the cut and the buds that it would wake.
+fn paint_job(painter: Painter, job: Job) {
+  Painter { ..painter, palette: :withered }.paint(scene.taken_by(job, studio.garden))
+  :snip(cut) = job else return
+  vines = studio.garden.vines
+  if bud_below(vines, cut) is some(bud) { painter.paint_ring(vines.node(bud).at, 6.0, "#d9f76a") }
+  painter.paint_ring(vines.node(cut).at, 11.0, "#ffffff")
+}
+
+fn paint_cutting(painter: Painter) {
+  painter.pen.save()
+  painter.pen.global_alpha = 1.0 - hand.fallen
+  painter.pen.translate(0, 220.0 * hand.fallen * hand.fallen)
+  painter.paint(hand.cutting)
+  painter.pen.restore()
+}
+
+fn aim_of(event: PointerEvent) -> Aim {
+  scale = sheet_width / event.width
+  Aim { at: (Point(event.x, event.y) * scale).kept_on_sheet(), reach: 16.0 * scale }
 }
 
 pub view Sheet() {
@@ -49,9 +71,10 @@ pub view Sheet() {
     role="img"
     aria-label="The garden"
     on.mount={attach(element)}
-    on.pointerdown={if event.button == 0 { hand.press(event.id, position(event)) }}
-    on.pointermove={hand.move(event.id, position(event))}
+    on.pointerdown={if event.button == 0 { hand.press(event.id, aim_of(event)) }}
+    on.pointermove={hand.move(event.id, aim_of(event))}
     on.pointerup={hand.release(event.id)}
+    on.pointerleave={hand.leave()}
     on.pointercancel={hand.cancel()}
   ></canvas>
 }

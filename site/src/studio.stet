@@ -4,6 +4,7 @@ import ./rules/frames { Frame }
 import ./rules/garden { Garden, ticks_per_second }
 import ./rules/lettering
 import ./rules/point { Point }
+import ./rules/shears { Job }
 
 pub var garden = first_garden()
 pub var history = History<Garden>.new(max_steps: 60)
@@ -23,6 +24,7 @@ pub fn start_from(frame: Frame) { change(it => it = frame.planted()) }
 pub fn spell(name: Str) { change(it => it = lettering.spell(name)) }
 pub fn add_wire(points: [Point]) { change(it => it.add_wire(points)) }
 pub fn plant(points: [Point]) { change(it => it.plant(points)) }
+pub fn carry_out(job: Job) { change(it => job.carry_out(edit it)) }
 
 pub fn undo() { @history.undo(edit @garden) }
 pub fn redo() { @history.redo(edit @garden) }

@@ -1,15 +1,16 @@
 // Paints marks on a canvas.
 import browser
-import ../rules/point { sheet_height, sheet_width }
+import math { tau }
+import ../rules/point { Point, sheet_height, sheet_width }
 import ./figures { box_corner, box_width }
 import ./mark { Figure, Mark, Stamp, Strand, outline_width }
-import ./paper { Paper }
+import ./paper { Palette, color_in }
 
 // `scale` is how many of the canvas's pixels there are to one unit of the sheet.
-pub data Painter { pen: CanvasRenderingContext2D, paper: Paper, scale: F64 }
+pub data Painter { pen: CanvasRenderingContext2D, palette: Palette, scale: F64 }
 
 // Wipes a canvas and fits the sheet to it.
-pub fn Painter.new(canvas: HTMLCanvasElement, pixels_across: Int, paper: Paper) -> Painter? {
+pub fn Painter.new(canvas: HTMLCanvasElement, pixels_across: Int, palette: Palette) -> Painter? {
   scale = F64(pixels_across) / sheet_width
   if canvas.width != pixels_across {
     canvas.width = pixels_across
@@ -20,11 +21,11 @@ pub fn Painter.new(canvas: HTMLCanvasElement, pixels_across: Int, paper: Paper) 
   pen.set_transform(scale, 0, 0, scale, 0, 0)
   pen.clear_rect(0, 0, sheet_width, sheet_height)
   pen.line_join = :round
-  Painter { pen, paper, scale }
+  Painter { pen, palette, scale }
 }
 
 pub fn Painter.paint_paper(self) {
-  @pen.fill_style = @paper.color(:paper)
+  @pen.fill_style = color_in(@palette, :paper)
   @pen.fill_rect(0, 0, sheet_width, sheet_height)
 }
 
@@ -34,6 +35,17 @@ pub fn Painter.paint(self, marks: [Mark]) {
       :strand(strand) => @paint_strand(strand)
       :stamp(stamp) => @paint_stamp(stamp)
     }
+  }
+}
+
+// A circle that shows on any paper.
+pub fn Painter.paint_ring(self, at: Point, radius: F64, color: Str) {
+  @pen.begin_path()
+  @pen.arc(at.x, at.y, radius, 0, tau)
+  for (width, style) in [(5.0, "#1c1410"), (2.5, color)] {
+    @pen.line_width = width
+    @pen.stroke_style = style
+    @pen.stroke()
   }
 }
 
@@ -52,19 +64,19 @@ fn Painter.paint_strand(self, strand: Strand) {
   if strand.is_outlined {
     @pen.line_cap = :butt
     @pen.line_width = strand.width + outline_width
-    @pen.stroke_style = @paper.color(:outline)
+    @pen.stroke_style = color_in(@palette, :outline)
     @pen.stroke()
   }
 
   @pen.line_cap = :round
   @pen.line_width = strand.width
-  @pen.stroke_style = @paper.color(strand.ink)
+  @pen.stroke_style = color_in(@palette, strand.ink)
   @pen.stroke()
 }
 
 fn Painter.paint_stamp(self, stamp: Stamp) {
   zoom = stamp.size / figures.length
-  image = sprite(stamp.figure, @paper, box_width * zoom * @scale)
+  image = sprite(stamp.figure, @palette, box_width * zoom * @scale)
   @pen.save()
   @pen.translate(stamp.at.x, stamp.at.y)
   @pen.rotate(stamp.angle)
@@ -80,19 +92,19 @@ fn Painter.paint_stamp(self, stamp: Stamp) {
 
 // Filling hundreds of toothed leaves in every frame would be slow. So each figure is drawn once at
 // each of a few sizes, and copied from there.
-var sprites = Map<(Figure, Paper, Int), HTMLCanvasElement>()
+var sprites = Map<(Figure, Palette, Int), HTMLCanvasElement>()
 
-fn sprite(figure: Figure, paper: Paper, shown_pixels: F64) -> HTMLCanvasElement {
+fn sprite(figure: Figure, palette: Palette, shown_pixels: F64) -> HTMLCanvasElement {
   var pixels = 16
   while F64(pixels) < 1.3 * shown_pixels { pixels += pixels / 2 }
-  if @sprites.get((figure, paper, pixels)) is some(image) { return image }
+  if @sprites.get((figure, palette, pixels)) is some(image) { return image }
 
-  image = draw_figure(figure, paper, pixels)
-  @sprites[(figure, paper, pixels)] = image
+  image = draw_figure(figure, palette, pixels)
+  @sprites[(figure, palette, pixels)] = image
   image
 }
 
-fn draw_figure(figure: Figure, paper: Paper, pixels: Int) -> HTMLCanvasElement {
+fn draw_figure(figure: Figure, palette: Palette, pixels: Int) -> HTMLCanvasElement {
   image = document.create_element("canvas")
   image.width = pixels
   image.height = pixels
@@ -104,12 +116,12 @@ fn draw_figure(figure: Figure, paper: Paper, pixels: Int) -> HTMLCanvasElement {
   for part in figures.parts_of(figure) {
     path = Path2D(part.path)
     if part.fill is some(ink) {
-      pen.fill_style = paper.color(ink)
+      pen.fill_style = color_in(palette, ink)
       pen.fill(path)
     }
 
     if part.stroke is some(ink) {
-      pen.stroke_style = paper.color(ink)
+      pen.stroke_style = color_in(palette, ink)
       pen.line_width = part.width
       pen.stroke(path)
     }

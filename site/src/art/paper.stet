@@ -10,6 +10,16 @@ pub table Paper | label: Str {
 
 pub fn Paper.color(self, ink: Ink) -> Literal { colors(ink)[Int(self)] }
 
+// Growth that's about to be cut is shown withered, whatever the paper.
+pub type Palette = living(Paper) | withered
+
+pub table color_in(palette: Palette, ink: Ink) -> Literal {
+  :living(paper) | _                 => paper.color(ink)
+  :withered      | :outline or :vein => "#8c2a12"
+  :withered      | :stem or :twine   => "#f0653a"
+  :withered      | _                 => "#eeb08a"
+}
+
 // Each row has a color for each paper, in order.
 table colors(ink: Ink) -> [Literal; 4] {
   :paper       => ["#f6efd9", "#9c421c", "#1c1410", "#ffffff"]

@@ -2,6 +2,7 @@
 import ../rules/chance { chance }
 import ../rules/garden { Garden, ticks_to_unfold }
 import ../rules/point { Point, down, toward }
+import ../rules/shears { Job }
 import ../rules/stem { Bunch, Leaf, Stem }
 import ../rules/wire { Wire }
 import ./mark { Figure, Mark, Shade, Stamp, Strand }
@@ -18,6 +19,16 @@ pub fn whole(garden: Garden) -> List<Mark> {
   var layers = Layers {}
   for index, stem in garden.vines.stems { layers.add_stem(stem, index, 0, garden.clock) }
   layers.stacked(garden.wires.flat_map(wire => strung(wire)))
+}
+
+// Just what a job would take away.
+pub fn taken_by(job: Job, garden: Garden) -> List<Mark> {
+  var layers = Layers {}
+  for index, kept in job.kept(garden.vines) {
+    layers.add_stem(garden.vines.stems[index], index, kept, garden.clock)
+  }
+
+  layers.stacked(if job is :take_down(wire) { strung(garden.wires[wire]) } else { [] })
 }
 
 pub fn strung(wire: Wire) -> List<Mark> {
