@@ -1,5 +1,8 @@
 // The settings beside the sheet.
+import ./art/label { Label }
+import ./art/paper { Paper }
 import ./rules/frames { Frame }
+import ./rules/garden { WordsAt }
 import ./rules/lettering { Refusal }
 import ./studio
 
@@ -15,6 +18,14 @@ pub view Panel() {
           </button>
         }
       </div>
+    </section>
+    <section>
+      <h2>"Growth"</h2>
+      <GrowthSettings/>
+    </section>
+    <section>
+      <h2>"Label"</h2>
+      <LabelSettings/>
     </section>
   </aside>
 }
@@ -51,4 +62,57 @@ view Sketch(frame: Frame) {
       <polyline points={wire.map(it => "{it.x.round()},{it.y.round()}").join(" ")}/>
     }
   </svg>
+}
+
+view GrowthSettings() {
+  <label class="setting">
+    <span>"Leaf size"</span>
+    <input
+      type="range"
+      min="14"
+      max="56"
+      value={studio.garden.leaf_size}
+      on.change={studio.resize_leaves(value)}
+    />
+  </label>
+  <p class="muted">
+    "Cones form where the light reaches. Drag the sun along the top to move them."
+  </p>
+}
+
+view LabelSettings() {
+  <label class="setting">
+    <span>"Title"</span>
+    <input
+      maxlength="60"
+      value={studio.label.title}
+      on.input={studio.set_label(Label { ..studio.label, title: value })}
+    />
+  </label>
+  <label class="setting">
+    <span>"Subtitle"</span>
+    <input
+      maxlength="80"
+      value={studio.label.subtitle}
+      on.input={studio.set_label(Label { ..studio.label, subtitle: value })}
+    />
+  </label>
+  <label class="setting">
+    <span>"Words"</span>
+    <select value={studio.garden.words_at} on.change={studio.move_words(value)}>
+      for place in WordsAt.all { <option value={place.name}>"At the {place.name}"</option> }
+    </select>
+  </label>
+  <div class="papers" role="group" aria-label="Paper">
+    for choice in Paper.all {
+      <button
+        aria-pressed={studio.label.paper == choice}
+        style.background-color={choice.color(:paper)}
+        style.color={choice.color(:lettering)}
+        on.click={studio.set_label(Label { ..studio.label, paper: choice })}
+      >
+        {choice.label}
+      </button>
+    }
+  </div>
 }

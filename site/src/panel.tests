@@ -1,20 +1,20 @@
 import test_tabs { role }
-import ./helpers { bare_paper, color_at, open_page, twine }
+import ./helpers { bare_paper, color_at, open_empty, open_page, status, tally, twine }
 
 with test_tabs
 
 test "a frame takes the place of the name that the page opens with" {
   tab = open_page()
-  expect color_at(tab, 100.0, 250.0) == twine and color_at(tab, 222.0, 395.0) == bare_paper
+  expect color_at(tab, 120.0, 250.0) == twine and color_at(tab, 222.0, 395.0) == bare_paper
   tab.click("Wreath")
-  expect color_at(tab, 100.0, 250.0) == bare_paper and color_at(tab, 222.0, 395.0) == twine
+  expect color_at(tab, 120.0, 250.0) == bare_paper and color_at(tab, 222.0, 395.0) == twine
 }
 
 test "a name is strung" {
   tab = open_page()
   tab.type("Name to spell", "i")
   tab.press("enter")
-  expect color_at(tab, 600.0, 200.0) == twine and color_at(tab, 100.0, 250.0) == bare_paper
+  expect color_at(tab, 600.0, 200.0) == twine and color_at(tab, 120.0, 250.0) == bare_paper
 }
 
 test "a name that can't be strung is explained, and the garden is kept" {
@@ -27,5 +27,35 @@ test "a name that can't be strung is explained, and the garden is kept" {
   expect tab.has_text(role(:alert), "no wire shape for “ë”")
   tab.type("Name to spell", "Wolfeschlegelstein")
   tab.click("String it")
-  expect tab.has_text(role(:alert), "too long") and color_at(tab, 100.0, 250.0) == twine
+  expect tab.has_text(role(:alert), "too long") and color_at(tab, 120.0, 250.0) == twine
+}
+
+test "the paper can be changed" {
+  tab = open_page()
+  tab.click("Stout")
+  expect color_at(tab, 60.0, 60.0) == "#1c1410" and color_at(tab, 120.0, 250.0) == "#d9954a"
+}
+
+test "the title is printed where it's put" {
+  tab = open_empty()
+  tab.type("Title", "█")
+  expect color_at(tab, 600.0, 105.0) == "#4a2a16"
+  tab.type("Words", "At the bottom")
+  expect color_at(tab, 600.0, 105.0) == bare_paper and color_at(tab, 600.0, 650.0) == "#4a2a16"
+}
+
+test "moving the sun sets new cones, and a new leaf size grows new leaves" {
+  tab = open_page()
+  tab.click("Finish growing")
+  (leafy, _) = tally(tab).cut_text(" leaves")
+  tab.type("Sun", "60")
+  expect tally(tab) == "{leafy} leaves" and status(tab) == "Ripening"
+  tab.click("Finish growing")
+  expect tally(tab).ends_with("cones")
+  tab.type("Leaf size", "56")
+  expect tally(tab) == "6 wires · 6 vines"
+  tab.click("Finish growing")
+  expect tally(tab).contains("leaves") and not tally(tab).starts_with(leafy)
+  for _ in 0..2 { tab.click("Undo") }
+  expect tab.value("Sun") == "-40" and tally(tab).starts_with(leafy)
 }

@@ -12,7 +12,7 @@ import ./studio
 var canvas: HTMLCanvasElement? = none
 var pixels_across = 1200
 
-live marks = scene.whole(studio.garden)
+live marks = scene.labeled(studio.garden, studio.label)
 
 // The stroke that's being drawn.
 fn sketch() -> List<Mark> {
@@ -32,9 +32,15 @@ fn attach(element: HTMLCanvasElement) {
 }
 
 task repaint {
-  restart on @marks, hand.stroke, hand.job, hand.fallen, @pixels_across, @canvas is none
+  restart on @marks,
+    studio.label.paper,
+    hand.stroke,
+    hand.job,
+    hand.fallen,
+    @pixels_across,
+    @canvas is none
 
-  painter = Painter(@canvas else return, @pixels_across, :living(:pale)) else return
+  painter = Painter(@canvas else return, @pixels_across, :living(studio.label.paper)) else return
   painter.paint_paper()
   painter.paint(@marks)
   painter.paint(sketch())
@@ -65,6 +71,21 @@ fn aim_of(event: PointerEvent) -> Aim {
 }
 
 pub view Sheet() {
+  <div class="sheet">
+    <input
+      class="sun"
+      type="range"
+      aria-label="Sun"
+      min="-75"
+      max="75"
+      value={studio.garden.sun}
+      on.change={studio.move_sun(value)}
+    />
+    <Picture/>
+  </div>
+}
+
+view Picture() {
   <canvas
     width="1200"
     height="800"

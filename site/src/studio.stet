@@ -1,13 +1,17 @@
 // The garden that's on the page, with its history and its clock.
 import extra/undo { History }
+import ./art/label { Label }
+import ./rules/cones { Sun }
 import ./rules/frames { Frame }
-import ./rules/garden { Garden, ticks_per_second }
+import ./rules/garden { Garden, WordsAt, ticks_per_second }
+import ./rules/leaves { LeafSize }
 import ./rules/lettering
 import ./rules/point { Point }
 import ./rules/shears { Job }
 
 pub var garden = first_garden()
 pub var history = History<Garden>.new(max_steps: 60)
+pub var label = Label {}
 pub var is_paused = false
 pub live season = @garden.season()
 
@@ -20,11 +24,20 @@ fn change<E>(make_change: fn(edit Garden) fails E) fails E {
   @history.change(edit @garden, make_change)
 }
 
-pub fn start_from(frame: Frame) { change(it => it = frame.planted()) }
-pub fn spell(name: Str) { change(it => it = lettering.spell(name)) }
+pub fn start_from(frame: Frame) { change(it => it = Garden { ..frame.planted(), sun: it.sun }) }
+
+pub fn spell(name: Str) {
+  change(it => it = Garden { ..lettering.spell(name), sun: it.sun })
+}
+
 pub fn add_wire(points: [Point]) { change(it => it.add_wire(points)) }
 pub fn plant(points: [Point]) { change(it => it.plant(points)) }
 pub fn carry_out(job: Job) { change(it => job.carry_out(edit it)) }
+pub fn move_sun(sun: Sun) { change(it => it.move_sun(sun)) }
+pub fn resize_leaves(size: LeafSize) { change(it => it.resize_leaves(size)) }
+pub fn move_words(place: WordsAt) { change(it => it.words_at = place) }
+
+pub fn set_label(take edited: Label) { @label = edited }
 
 pub fn undo() { @history.undo(edit @garden) }
 pub fn redo() { @history.redo(edit @garden) }

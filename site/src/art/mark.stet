@@ -28,7 +28,12 @@ pub data Strand { points: List<Point>, width: F64, ink: Ink, is_outlined: Bool =
 // A figure whose foot is at `at`, and which points along `angle`.
 pub data Stamp { figure: Figure, at: Point, angle: F64 = 0.0, size: F64 }
 
-pub type Mark = strand(Strand) | stamp(Stamp)
+// A line of text, which is centered on `at`.
+pub data Words { text: Text, at: Point, size: F64, is_italic: Bool }
+
+pub const typeface = "'Iowan Old Style', Palatino, Georgia, 'Liberation Serif', serif"
+
+pub type Mark = strand(Strand) | stamp(Stamp) | words(Words)
 
 // How much wider than a strand its outline is.
 pub const outline_width = 1.5

@@ -3,7 +3,7 @@ import browser
 import math { tau }
 import ../rules/point { Point, sheet_height, sheet_width }
 import ./figures { box_corner, box_width }
-import ./mark { Figure, Mark, Stamp, Strand, outline_width }
+import ./mark { Figure, Mark, Stamp, Strand, Words, outline_width, typeface }
 import ./paper { Palette, color_in }
 
 // `scale` is how many of the canvas's pixels there are to one unit of the sheet.
@@ -34,6 +34,7 @@ pub fn Painter.paint(self, marks: [Mark]) {
     match mark {
       :strand(strand) => @paint_strand(strand)
       :stamp(stamp) => @paint_stamp(stamp)
+      :words(words) => @paint_words(words)
     }
   }
 }
@@ -72,6 +73,13 @@ fn Painter.paint_strand(self, strand: Strand) {
   @pen.line_width = strand.width
   @pen.stroke_style = color_in(@palette, strand.ink)
   @pen.stroke()
+}
+
+fn Painter.paint_words(self, words: Words) {
+  @pen.font = "{if words.is_italic { "italic" } else { "normal" }} {words.size}px {typeface}"
+  @pen.text_align = :center
+  @pen.fill_style = color_in(@palette, :lettering)
+  @pen.fill_text(words.text, words.at.x, words.at.y)
 }
 
 fn Painter.paint_stamp(self, stamp: Stamp) {

@@ -24,9 +24,9 @@ pub table color_in(palette: Palette, ink: Ink) -> Literal {
 table colors(ink: Ink) -> [Literal; 4] {
   :paper       => ["#f6efd9", "#9c421c", "#1c1410", "#ffffff"]
   :outline     => ["#27351c", "#26190c", "#0b1208", "#111111"]
-  :twine       => ["#a9683a", "#f3dcae", "#d9954a", "#111111"]
+  :twine       => ["#a9683a", "#f3dcae", "#d9954a", "#ffffff"]
   :lettering   => ["#4a2a16", "#fbeccb", "#ecd29a", "#111111"]
-  :stem        => ["#a9c84f", "#b5cc58", "#b5d45e", "#ffffff"]
+  :stem        => ["#a9c84f", "#b5cc58", "#b5d45e", "#111111"]
   :stem_behind => ["#5f8a34", "#6d8c36", "#5c8a3a", "#111111"]
   :dark_leaf   => ["#2f5f35", "#2f5429", "#24523a", "#ffffff"]
   :leaf        => ["#457d3c", "#4a722f", "#357044", "#ffffff"]

@@ -5,6 +5,7 @@ import ../rules/point { Point, down, toward }
 import ../rules/shears { Job }
 import ../rules/stem { Bunch, Leaf, Stem }
 import ../rules/wire { Wire }
+import ./label { Label }
 import ./mark { Figure, Mark, Shade, Stamp, Strand }
 
 // The wires go between `behind` and `in_front`.
@@ -19,6 +20,13 @@ pub fn whole(garden: Garden) -> List<Mark> {
   var layers = Layers {}
   for index, stem in garden.vines.stems { layers.add_stem(stem, index, 0, garden.clock) }
   layers.stacked(garden.wires.flat_map(wire => strung(wire)))
+}
+
+pub fn labeled(garden: Garden, printed: Label) -> List<Mark> {
+  var marks = label.rule()
+  marks.append(whole(garden))
+  marks.append(printed.words(garden.words_at))
+  marks
 }
 
 // Just what a job would take away.

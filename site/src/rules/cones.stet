@@ -1,7 +1,7 @@
 // Cones hang from the joints that the sun reaches.
 import ./chance { chance }
 import ./leaves { Blade, LeafSize, blades_near }
-import ./point { Point, toward, up }
+import ./point { Point, rim, toward, up }
 import ./stem { Bunch, Place, Stem }
 
 // Degrees to the right of overhead.
@@ -35,7 +35,7 @@ pub fn form(stems: [Stem], place: Place, sun: Sun, leaf_size: LeafSize, clock: S
   sunny_side = if sun < 0 { -1.0 } else { 1.0 }
   for side in [sunny_side, -sunny_side] {
     at = joint.at + Point(side * 1.15, -0.1) * size
-    if at.margin() > 1.5 * size
+    if at.margin() > rim + size
         and is_lit(stems, at, sun, leaf_size)
         and has_room(stems, at, size) {
       return Bunch {

@@ -1,14 +1,14 @@
 // Frames that come ready strung and planted.
-import ./garden { Garden }
+import ./garden { Garden, WordsAt }
 import ./path { curve }
 import ./point { Point, sheet_width, toward }
 
-pub table Frame | label: Str {
-  wreath        | "Wreath"
-  border        | "Border"
-  arch          | "Arch"
-  hop_yard      | "Hop yard"
-  empty         | "Empty"
+pub table Frame | label: Str | words_at: WordsAt {
+  wreath        | "Wreath"   | :middle
+  border        | "Border"   | :middle
+  arch          | "Arch"     | :middle
+  hop_yard      | "Hop yard" | :bottom
+  empty         | "Empty"    | :top
 }
 
 // Each frame is the same on both sides, so this is a wire of its left half, and that wire's shoot.
@@ -19,7 +19,7 @@ pub fn Frame.wires(self) -> List<List<Point>> {
 }
 
 pub fn Frame.planted(self) -> Garden {
-  var garden = Garden { leaf_size: if self == :hop_yard { 36 } else { 42 } }
+  var garden = Garden { words_at: @words_at, leaf_size: if self == :hop_yard { 36 } else { 42 } }
   for wire in @wires() { garden.add_wire(wire) }
 
   // Only in the yard do the vines go on from their own strings, along the wire at the top.

@@ -23,9 +23,13 @@ const bare_nodes = 14
 const most_nodes = 14_000
 const most_beads = 10_000
 
+// Where a garden has room for its label's words.
+pub type WordsAt = top | middle | bottom
+
 pub data Garden {
   wires: List<Wire> = [],
   vines: Vines = Vines(),
+  words_at: WordsAt = :bottom,
   sun: Sun = -40,
   leaf_size: LeafSize = 38,
   clock: Size = 0,
@@ -56,6 +60,19 @@ pub fn Garden.plant(edit self, points: [Point], vigor: Size = 320) {
   heading = stem.heading_at(stem.nodes.size - 1)
   stem.tip = tips.search(Sweep { heading, swing: tau * chance(@vines.stems.size) }, 45)
   @vines.add(stem)
+}
+
+// The cones form afresh, wherever the light now falls.
+pub fn Garden.move_sun(edit self, sun: Sun) {
+  @sun = sun
+  @vines.pick_cones()
+  @ripened = 0
+}
+
+pub fn Garden.resize_leaves(edit self, size: LeafSize) {
+  @leaf_size = size
+  @vines.pick_cones()
+  @vines.shed_leaves()
 }
 
 pub type Season = climbing | ripening | grown

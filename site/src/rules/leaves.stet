@@ -1,7 +1,7 @@
 // Leaves come in pairs at a stem's joints, and each turns toward the most open space on its side.
 import math { pi }
 import ./chance { chance }
-import ./point { Point, toward }
+import ./point { Point, rim, toward }
 import ./stem { Leaf, Place, Stem }
 import ./wire { Wire }
 
@@ -93,9 +93,9 @@ fn fitted(bud: Leaf, joint: Point, obstacles: [Blade]) -> Leaf? {
 const ample_room = 5.0
 const turns = [0.0, -0.25, 0.25, -0.5, 0.5, -0.75, 0.75, -1.0, 1.0]
 
-// The gap between a blade and whatever is nearest, which may be the edge of the sheet.
+// The gap between a blade and whatever is nearest, which may be the rim of the sheet.
 fn room(blade: Blade, obstacles: [Blade]) -> F64 {
-  var nearest = blade.middle.margin()
+  var nearest = blade.middle.margin() - rim
   for other in obstacles {
     nearest = min(nearest, other.middle.distance(blade.middle) - other.radius)
   }

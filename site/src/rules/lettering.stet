@@ -11,7 +11,7 @@ const least_height = 90.0
 const letter_gap = 0.36
 const line_gap = 0.42
 
-const area_width = 1000.0
+const area_width = 960.0
 const area_height = 450.0
 const area_middle = 330.0
 

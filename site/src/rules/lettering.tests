@@ -25,7 +25,7 @@ test "every stroke of every letter is climbed, large or small" {
 
 test "a name is in the middle of the sheet" {
   beads = spell("home").wires.flat_map(wire => wire.beads.map(bead => bead.x))
-  expect beads.min()?.round() == 100.0 and beads.max()?.round() == 1100.0
+  expect beads.min()?.round() == 120.0 and beads.max()?.round() == 1080.0
 }
 
 expect best_lines(["OLD", "TOM", "BREWERY"]) == ["OLD TOM", "BREWERY"]

@@ -4,6 +4,9 @@ import math { pi, tau }
 pub const sheet_width = 1200.0
 pub const sheet_height = 800.0
 
+// Leaves and cones leave this much clear round the edge.
+pub const rim = 24.0
+
 pub const up = -pi / 2.0
 pub const down = pi / 2.0
 

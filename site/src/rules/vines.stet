@@ -52,6 +52,19 @@ pub fn Vines.hang(edit self, place: Place, bunch: Bunch) {
   @stems[place.stem].nodes[place.node].bunch = bunch
 }
 
+pub fn Vines.pick_cones(edit self) {
+  @stems =
+    @stems.map(stem => Stem { ..stem, nodes: stem.nodes.map(it => Node { ..it, bunch: none }) })
+}
+
+pub fn Vines.shed_leaves(edit self) {
+  @stems = @stems.map(stem => Stem {
+    ..stem,
+    nodes: stem.nodes.map(it => Node { ..it, leaves: [] }),
+    leafed: 0,
+  })
+}
+
 // A node is beyond a cut if the way from it down to the root leads through the cut.
 spec fn is_beyond(stems: [Stem], stem: Int, node: Int, cut: Place) -> Bool {
   decreases stem
