@@ -1,6 +1,7 @@
 // The settings beside the sheet.
 import ./art/label { Label }
 import ./art/paper { Paper }
+import ./download { Downloads }
 import ./rules/frames { Frame }
 import ./rules/garden { WordsAt }
 import ./rules/lettering { Refusal }
@@ -26,6 +27,10 @@ pub view Panel() {
     <section>
       <h2>"Label"</h2>
       <LabelSettings/>
+    </section>
+    <section>
+      <h2>"Harvest"</h2>
+      <Downloads/>
     </section>
   </aside>
 }

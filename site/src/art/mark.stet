@@ -31,6 +31,10 @@ pub data Stamp { figure: Figure, at: Point, angle: F64 = 0.0, size: F64 }
 // A line of text, which is centered on `at`.
 pub data Words { text: Text, at: Point, size: F64, is_italic: Bool }
 
+pub fn Words.style(self) -> Literal {
+  if @is_italic { "italic" } else { "normal" }
+}
+
 pub const typeface = "'Iowan Old Style', Palatino, Georgia, 'Liberation Serif', serif"
 
 pub type Mark = strand(Strand) | stamp(Stamp) | words(Words)

@@ -76,7 +76,7 @@ fn Painter.paint_strand(self, strand: Strand) {
 }
 
 fn Painter.paint_words(self, words: Words) {
-  @pen.font = "{if words.is_italic { "italic" } else { "normal" }} {words.size}px {typeface}"
+  @pen.font = "{words.style()} {words.size}px {typeface}"
   @pen.text_align = :center
   @pen.fill_style = color_in(@palette, :lettering)
   @pen.fill_text(words.text, words.at.x, words.at.y)

@@ -22,8 +22,8 @@ pub fn whole(garden: Garden) -> List<Mark> {
   layers.stacked(garden.wires.flat_map(wire => strung(wire)))
 }
 
-pub fn labeled(garden: Garden, printed: Label) -> List<Mark> {
-  var marks = label.rule()
+pub fn labeled(garden: Garden, printed: Label, has_rule: Bool = true) -> List<Mark> {
+  var marks: List<Mark> = if has_rule { label.rule() } else { [] }
   marks.append(whole(garden))
   marks.append(printed.words(garden.words_at))
   marks

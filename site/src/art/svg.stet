@@ -1,0 +1,90 @@
+// Writes marks as an SVG file, which prints sharply at any size.
+import markup
+import ../rules/point { sheet_height, sheet_width }
+import ./figures { Part, pair }
+import ./mark { Figure, Ink, Mark, Stamp, Strand, Words, outline_width, typeface }
+import ./paper { Paper }
+
+pub fn document(marks: [Mark], paper: Paper, has_background: Bool) -> Text {
+  var elements = List<Html>(), used = List<Figure>()
+  if has_background {
+    elements.push("<rect width='100%' height='100%' fill='{paper.color(:paper)}'/>")
+  }
+
+  for mark in marks {
+    match mark {
+      :strand(strand) => elements += strand_paths(strand, paper)
+      :words(words) => elements.push(line_of_text(words, paper))
+      :stamp(stamp) => {
+        // Each figure is written out once, just before it's first used.
+        number = used.find(stamp.figure) else used.size
+        if number == used.size {
+          used.push(stamp.figure)
+          elements.push(definition(stamp.figure, number, paper))
+        }
+
+        elements.push(use_of(stamp, number))
+      }
+    }
+  }
+
+  file: Html = """
+    <svg xmlns='http://www.w3.org/2000/svg' viewBox='0 0 {sheet_width} {sheet_height}'
+      fill='none' stroke-linecap='round' stroke-linejoin='round'>{elements}</svg>
+    """
+  file.text()
+}
+
+fn strand_paths(strand: Strand, paper: Paper) -> List<Html> {
+  [first, .., last] = strand.points else return []
+  var route = "M{pair(first)}"
+  for i in 1..strand.points.size - 1 {
+    route.add("Q{pair(strand.points[i])} {pair(strand.curve_end(i))}")
+  }
+
+  route.add("L{pair(last)}")
+
+  line = stroked(route, paper.color(strand.ink), strand.width, "round")
+  if not strand.is_outlined { return [line] }
+  [stroked(route, paper.color(:outline), strand.width + outline_width, "butt"), line]
+}
+
+fn stroked(route: Str, color: Str, width: F64, cap: Str) -> Html {
+  "<path d='{route}' stroke='{color}' stroke-width='{width.to_fixed(1)}' stroke-linecap='{cap}'/>"
+}
+
+fn definition(figure: Figure, number: Int, paper: Paper) -> Html {
+  var paths = List<Html>()
+  for part in figures.parts_of(figure) {
+    (fill, stroke) = (paint(part.fill, paper), paint(part.stroke, paper))
+    paths.push(
+      "<path d='{part.path}' fill='{fill}' stroke='{stroke}' stroke-width='{part.width}'/>"
+    )
+  }
+
+  "<defs><g id='{name_of(figure)}-{number}'>{paths}</g></defs>"
+}
+
+table name_of(figure: Figure) -> Literal {
+  :leaf(_, _) => "leaf"
+  :cone       => "cone"
+  :bud        => "bud"
+  :peg        => "peg"
+}
+
+fn paint(ink: Ink?, paper: Paper) -> Literal { paper.color(ink else return "none") }
+
+fn use_of(stamp: Stamp, number: Int) -> Html {
+  degrees = stamp.angle.to_degrees().to_fixed(1)
+  zoom = (stamp.size / figures.length).to_fixed(3)
+  placing = "translate({pair(stamp.at)}) rotate({degrees}) scale({zoom})"
+  "<use href='#{name_of(stamp.figure)}-{number}' transform='{placing}'/>"
+}
+
+fn line_of_text(words: Words, paper: Paper) -> Html {
+  """
+    <text x='{words.at.x}' y='{words.at.y}' text-anchor='middle' fill='{paper.color(:lettering)}'
+      font-family='{typeface}' font-size='{words.size.to_fixed(1)}'
+      font-style='{words.style()}'>{words.text}</text>
+    """
+}

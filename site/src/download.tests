@@ -1,0 +1,38 @@
+import test_tabs { BrowserTab, becomes_true }
+import ./helpers { open_page, tally }
+
+with test_tabs
+
+fn saved_svg(tab: BrowserTab) -> Text {
+  tab.click("Save SVG")
+  (tab.downloads().last() else panic("nothing was saved")).text()
+}
+
+fn times(text: Str, part: Str) -> Int { text.split_text(part).list().size - 1 }
+
+test "the SVG has the words, and as many leaves and cones as the page says" {
+  tab = open_page()
+  tab.click("Finish growing")
+  tab.type("Title", "Malt & <Hops>")
+  file = saved_svg(tab)
+  expect tally(tab)
+    == "6 wires · 6 vines · {times(file, "#leaf-")} leaves · {times(file, "#cone-")} cones"
+  expect times(file, "#peg-") == 12
+  expect file.contains(">Malt &amp; &lt;Hops&gt;</text>")
+}
+
+test "the paper can be left out" {
+  tab = open_page()
+  tab.click("Stout")
+  expect saved_svg(tab).contains("fill='#1c1410'")
+  tab.click("Leave out the paper")
+  expect not saved_svg(tab).contains("fill='#1c1410'")
+}
+
+test "the PNG is large enough to print" {
+  tab = open_page()
+  tab.click("Save PNG")
+  expect becomes_true(10s, () => tab.downloads().size == 1)
+  file = tab.downloads()[0]
+  expect file.name == "hops-label.png" and file.body.be32(16) == 3600 and file.body.be32(20) == 2400
+}
