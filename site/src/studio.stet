@@ -1,4 +1,5 @@
 // The garden that's on the page, with its history and its clock.
+import storage
 import extra/undo { History }
 import ./art/label { Label }
 import ./rules/cones { Sun }
@@ -9,11 +10,17 @@ import ./rules/lettering
 import ./rules/point { Point }
 import ./rules/shears { Job }
 
-pub var garden = first_garden()
+live saved_garden = storage.slot("garden", first_garden(), on.outside_change: follow_other_tab())
+live saved_label = storage.slot("label", Label {})
+
+pub var garden = @saved_garden.value
 pub var history = History<Garden>.new(max_steps: 60)
-pub var label = Label {}
 pub var is_paused = false
 pub live season = @garden.season()
+pub live label = @saved_label.value
+
+// Every tab grows a garden in the same way, so only the one that last changed it saves the growth.
+var made_last_change = false
 
 fn first_garden() -> Garden {
   lettering.spell("Hops") catch _ { panic("every letter of Hops has a shape") }
@@ -22,6 +29,19 @@ fn first_garden() -> Garden {
 // Everything that someone does to the garden goes through here, as one step that can be undone.
 fn change<E>(make_change: fn(edit Garden) fails E) fails E {
   @history.change(edit @garden, make_change)
+  save()
+}
+
+fn save() {
+  @made_last_change = true
+  @saved_garden.set(@garden)
+}
+
+// The history is cleared, or Undo would erase the other tab's work.
+fn follow_other_tab() {
+  @made_last_change = false
+  @garden = @saved_garden.value
+  @history.clear()
 }
 
 pub fn start_from(frame: Frame) { change(it => it = Garden { ..frame.planted(), sun: it.sun }) }
@@ -37,13 +57,24 @@ pub fn move_sun(sun: Sun) { change(it => it.move_sun(sun)) }
 pub fn resize_leaves(size: LeafSize) { change(it => it.resize_leaves(size)) }
 pub fn move_words(place: WordsAt) { change(it => it.words_at = place) }
 
-pub fn set_label(take edited: Label) { @label = edited }
+pub fn set_label(edited: Label) { @saved_label.set(edited) }
 
-pub fn undo() { @history.undo(edit @garden) }
-pub fn redo() { @history.redo(edit @garden) }
+pub fn undo() {
+  if @history.undo(edit @garden) { save() }
+}
+
+pub fn redo() {
+  if @history.redo(edit @garden) { save() }
+}
 
 pub fn pause_or_resume() { @is_paused = not @is_paused }
 pub fn finish_growing() { @garden.finish_growing() }
+
+task save_growth {
+  run while @season == :grown
+
+  if @made_last_change { save() }
+}
 
 task grow {
   run while @season != :grown and not @is_paused

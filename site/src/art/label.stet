@@ -1,10 +1,11 @@
 // What makes a garden into a label: its words, its paper and the rule round its edge.
+import json { Json }
 import ../rules/garden { WordsAt }
 import ../rules/point { Point, sheet_height, sheet_width }
 import ./mark { Mark, Strand, Words }
 import ./paper { Paper }
 
-pub data Label {
+pub data Label is Json {
   title: Text = "Backyard Pale Ale",
   subtitle: Text = "grown and brewed at home",
   paper: Paper = :pale,

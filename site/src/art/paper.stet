@@ -1,4 +1,5 @@
 // The papers that a label can be printed on, and their inks.
+import json { Json }
 import ./mark { Ink }
 
 pub table Paper | label: Str {
@@ -7,6 +8,8 @@ pub table Paper | label: Str {
   stout         | "Stout"
   woodcut       | "Woodcut"
 }
+
+pub Paper is Json
 
 pub fn Paper.color(self, ink: Ink) -> Literal { colors(ink)[Int(self)] }
 

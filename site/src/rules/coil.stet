@@ -2,6 +2,7 @@
 //
 // A vine goes round its wire in twelve steps, like the hand of a clock. Seen from ahead of the tip
 // it goes clockwise, as a real hop does.
+import json { Json }
 import ./point { Point }
 import ./wire { Wire }
 
@@ -32,8 +33,10 @@ pub table Way | step: Int {
   backward    | -1
 }
 
+pub Way is Json
+
 // Where one point of a vine holds a wire.
-pub data Grip { wire: Size, bead: Size, way: Way, hour: Hour }
+pub data Grip is Json { wire: Size, bead: Size, way: Way, hour: Hour }
 
 pub fn Grip.rightward(self) -> Int { offset(@hour).0 }
 pub fn Grip.is_in_front(self) -> Bool { offset(@hour).1 > 0 }

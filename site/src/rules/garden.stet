@@ -1,4 +1,5 @@
 // The wires and the vines together, and all that a gardener can do with them.
+import json { Json }
 import math { tau }
 import ./chance { chance }
 import ./cones { Sun }
@@ -25,8 +26,9 @@ const most_beads = 10_000
 
 // Where a garden has room for its label's words.
 pub type WordsAt = top | middle | bottom
+pub WordsAt is Json
 
-pub data Garden {
+pub data Garden is Json {
   wires: List<Wire> = [],
   vines: Vines = Vines(),
   words_at: WordsAt = :bottom,

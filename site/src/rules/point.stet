@@ -1,4 +1,5 @@
 // Places and directions on the sheet. As on a canvas, y points down, so angles run clockwise.
+import json { Json }
 import math { pi, tau }
 
 pub const sheet_width = 1200.0
@@ -10,7 +11,7 @@ pub const rim = 24.0
 pub const up = -pi / 2.0
 pub const down = pi / 2.0
 
-pub data Point { x: F64, y: F64 }
+pub data Point is Json { x: F64, y: F64 }
 pub Point is vector
 
 pub fn Point.new(x: F64, y: F64) -> Point { Point { x, y } }

@@ -1,36 +1,43 @@
 // One unbranched length of vine.
+import json { Json }
 import ./coil { Grip }
 import ./point { Point, up }
 import ./sweep { Sweep }
 
 // A leaf opens at `first_angle`, and turns to `angle` as it grows. `born` is by the garden's clock.
-pub data Leaf { first_angle: F64, angle: F64, stalk: F64, size: F64, born: Size }
+pub data Leaf is Json { first_angle: F64, angle: F64, stalk: F64, size: F64, born: Size }
 
 pub type ConeCount = Int where 1 <= it <= 3
 
 // A few cones, which hang from the point `at`.
-pub data Bunch { at: Point, size: F64, count: ConeCount, born: Size }
+pub data Bunch is Json { at: Point, size: F64, count: ConeCount, born: Size }
 
 // A point of a stem. It has a grip if it's wound round a wire.
-pub data Node { at: Point, grip: Grip? = none, leaves: List<Leaf> = [], bunch: Bunch? = none }
+pub data Node is Json {
+  at: Point,
+  grip: Grip? = none,
+  leaves: List<Leaf> = [],
+  bunch: Bunch? = none,
+}
 
 // Leaves, cones and side shoots all grow from joints.
 pub fn is_joint(node: Int) -> Bool { node % 10 == 9 }
 
 // A node, by its stem's number and how far along that stem it is.
-pub data Place { stem: Size, node: Size }
+pub data Place is Json { stem: Size, node: Size }
 
 // A search may add `stretch` more nodes to its stem. When its sweep is `dozes_at` ticks old it has
 // felt all that it can reach, and it dozes until there's a new wire.
-pub data Search { sweep: Sweep, stretch: Size, dozes_at: Size }
+pub data Search is Json { sweep: Sweep, stretch: Size, dozes_at: Size }
 
 pub type Tip = searching(Search) | dozing(Sweep) | winding | curling(left: Size) | resting
+pub Tip is Json
 
 pub fn Tip.is_moving(self) -> Bool { self is :searching(_) | :winding | :curling(_) }
 
 // A side shoot has a parent. A stem that has more nodes than its `vigor` goes on to the end of its
 // wire, but doesn't look for another. Its first `leafed` nodes have had their chance of leaves.
-pub data Stem {
+pub data Stem is Json {
   parent: Place? = none,
   nodes: List<Node>,
   tip: Tip,

@@ -2,6 +2,7 @@
 //
 // The soft end of a stem is its feeler, which swings from side to side. It's tested against the
 // wires in every pose that it takes.
+import json { Json }
 import ./coil { Grip }
 import ./path { spacing }
 import ./point { Point, toward }
@@ -18,7 +19,7 @@ pub const reach = F64(feeler_points) * spacing + touch_distance + 1.0
 
 // `heading` is the way that the firm stem points, and `swing` is how far through its cycle the
 // feeler began. `leaving` is the grip that the tip has just come from, if there's one.
-pub data Sweep { heading: F64, swing: F64, age: Size = 0, leaving: Grip? = none }
+pub data Sweep is Json { heading: F64, swing: F64, age: Size = 0, leaving: Grip? = none }
 
 // An arc from the end of the stem. It grows to its full length while the sweep is young.
 pub fn Sweep.feeler(self, root: Point) -> List<Point> {

@@ -1,4 +1,5 @@
 // All of a garden's stems, and the third rule: pruning removes exactly the growth beyond the cut.
+import json { Json }
 import ./stem { Bunch, Leaf, Node, Place, Stem, Tip, is_wound_right, may_follow }
 
 // A stem that's pruned away stays in the list with no nodes, so that the others keep their numbers.
@@ -11,6 +12,8 @@ pub type Vines { pub readonly stems: List<Stem> }
         and (@stems[index].nodes.is_empty() or parent.node < @stems[parent.stem].nodes.size)
     }
   }
+
+pub Vines is Json
 
 pub fn Vines.new() -> Vines { Vines { stems: [] } }
 

@@ -1,9 +1,10 @@
 // The supports that vines climb.
+import json { Json }
 import ./path
 import ./point { Point, toward }
 
 // A wire is a row of evenly spaced points, which are called its beads.
-pub data Wire { beads: List<Point> }
+pub data Wire is Json { beads: List<Point> }
 
 pub fn Wire.along(points: [Point]) -> Wire { Wire { beads: path.evened(points) } }
 
