@@ -4,6 +4,7 @@ import widgets/toasts
 import widgets/tooltips
 import ./bars { StatusBar, Toolbar }
 import ./commands
+import ./help { Help }
 import ./panel { Panel }
 import ./sheet { Sheet }
 
@@ -24,6 +25,7 @@ view Page() {
       <StatusBar/>
     </main>
     <Panel/>
+    if commands.shows_help { <Help/> }
     <toasts.ToastList/>
     <tooltips.Tooltips/>
   </div>

@@ -7,6 +7,7 @@
 .tools button[aria-pressed=true] { background: #f6efd9; color: #27351c }
 
 footer p { margin: 0; font-size: 0.875rem; font-variant-numeric: tabular-nums }
+footer em { display: block; color: var(--gold) }
 footer strong { margin-inline-end: 0.6rem; color: var(--gold); font-weight: 600 }
 
 @media (max-width: 34rem) {

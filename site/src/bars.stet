@@ -19,6 +19,7 @@ pub view Toolbar() {
       <IconButton action={:finish} icon={icons.fast_forward} disabled={studio.season == :grown}/>
       <IconButton action={:undo} icon={icons.undo_2} disabled={not studio.history.can_undo()}/>
       <IconButton action={:redo} icon={icons.redo_2} disabled={not studio.history.can_redo()}/>
+      <IconButton action={:help} icon={icons.circle_question_mark}/>
     </div>
   </div>
 }
@@ -49,7 +50,14 @@ pub view StatusBar() {
   live tally = Tally(studio.garden)
 
   <footer>
-    <p class="hint">{hand.tool.hint}</p>
+    <p class="hint">
+      {hand.tool.hint}
+      if @tally.stranded > 0 {
+        <em>
+          "{@tally.stranded.with_noun("shoot", "shoots")} found nothing to hold. String a wire close to the tip."
+        </em>
+      }
+    </p>
     <p class="muted">
       <strong role="status">{progress(studio.is_paused, @tally.vines, studio.season)}</strong>
       <span class="tally">{describe(@tally)}</span>

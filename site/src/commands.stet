@@ -3,7 +3,9 @@ import widgets/shortcuts { Command, Keys }
 import ./hand { Tool }
 import ./studio
 
-pub type Action = pick_up(Tool) | undo | redo | pause | finish | cancel
+pub type Action = pick_up(Tool) | undo | redo | pause | finish | cancel | help
+
+pub var shows_help = false
 
 fn command(id: Action, label: Str, keys: Keys) -> Command<Action> { Command { id, label, keys } }
 
@@ -17,6 +19,7 @@ pub live all = [
   command(:pause, if studio.is_paused { "Resume" } else { "Pause" }, "p"),
   command(:finish, "Finish growing", "f"),
   command(:cancel, "Drop a stroke", "escape"),
+  command(:help, "Help", "?"),
 ]
 
 pub fn run(action: Action) {
@@ -27,5 +30,8 @@ pub fn run(action: Action) {
     :pause => studio.pause_or_resume()
     :finish => studio.finish_growing()
     :cancel => hand.cancel()
+    :help => @shows_help = true
   }
 }
+
+pub fn close_help() { @shows_help = false }

@@ -24,7 +24,7 @@ pub var tool = Tool.wire
 pub var stroke: Stroke? = none
 
 // `reach` is how near to `at` something has to be for a tool to work on it.
-pub data Aim { at: Point, reach: F64 }
+pub data Aim { at: Point, reach: F64, is_by_keys: Bool = false }
 
 pub var aim: Aim? = none
 
@@ -40,7 +40,7 @@ pub var cutting = List<Mark>()
 pub var fallen = 1.0
 
 pub fn pick_up(chosen: Tool) {
-  cancel()
+  @stroke = none
   @tool = chosen
 }
 
@@ -54,7 +54,7 @@ pub fn leave() {
 }
 
 pub fn press(pointer: Int, to: Aim) {
-  if @stroke is not none { return }
+  if @stroke is some(stroke) and stroke.pointer != keyboard { return }
   @aim = to
   @stroke = Stroke { pointer, points: [to.at] }
 }
@@ -76,6 +76,24 @@ pub fn release(pointer: Int) {
     :shoot => plant_shoot(points)
     :snip | :remove => cut(@job else return)
   }
+}
+
+// The keys work as one more pointer.
+const keyboard = -99
+const key_step = 20.0
+
+var key_aim = Aim { at: Point(600.0, 600.0), reach: key_step, is_by_keys: true }
+
+pub fn nudge(direction: Point) {
+  @key_aim.at = (@key_aim.at + direction * key_step).kept_on_sheet()
+  move(keyboard, @key_aim)
+}
+
+// A wire takes one press to start and another to end. The other tools work as if tapped.
+pub fn press_key() {
+  if @stroke is not none { return release(keyboard) }
+  press(keyboard, @key_aim)
+  if @tool != :wire { release(keyboard) }
 }
 
 fn cut(chosen: Job) {

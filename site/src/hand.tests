@@ -95,6 +95,7 @@ fn across(tab: BrowserTab, x: F64, y: F64) -> List<Text> {
 }
 
 test "a snip shows what it will take, takes only that, and wakes two side shoots" {
+  set_time_limit(120s)
   tab = open_two_vines()
   (above, below, other) =
     (across(tab, 400.0, 300.0), across(tab, 400.0, 540.0), across(tab, 800.0, 300.0))

@@ -13,6 +13,7 @@ var canvas: HTMLCanvasElement? = none
 var pixels_across = 1200
 
 live marks = scene.labeled(studio.garden, studio.label)
+live key_cursor: Point? = if hand.aim is some(aim) and aim.is_by_keys { aim.at } else { none }
 
 // The stroke that's being drawn.
 fn sketch() -> List<Mark> {
@@ -36,6 +37,7 @@ task repaint {
     studio.label.paper,
     hand.stroke,
     hand.job,
+    @key_cursor,
     hand.fallen,
     @pixels_across,
     @canvas is none
@@ -45,6 +47,7 @@ task repaint {
   painter.paint(@marks)
   painter.paint(sketch())
   if hand.job is some(job) { paint_job(painter, job) }
+  if @key_cursor is some(at) { painter.paint_ring(at, 8.0, "#f7c948") }
   if hand.fallen < 1.0 { paint_cutting(painter) }
 }
 
@@ -89,12 +92,19 @@ view Picture() {
   <canvas
     width="1200"
     height="800"
-    role="img"
+    role="application"
+    tabindex="0"
     aria-label="The garden"
     on.mount={attach(element)}
     on.pointerdown={if event.button == 0 { hand.press(event.id, aim_of(event)) }}
     on.pointermove={hand.move(event.id, aim_of(event))}
     on.pointerup={hand.release(event.id)}
+    on.keydown.left.prevent={hand.nudge(Point(-1.0, 0.0))}
+    on.keydown.right.prevent={hand.nudge(Point(1.0, 0.0))}
+    on.keydown.up.prevent={hand.nudge(Point(0.0, -1.0))}
+    on.keydown.down.prevent={hand.nudge(Point(0.0, 1.0))}
+    on.keydown.enter={hand.press_key()}
+    on.blur={hand.cancel()}
     on.pointerleave={hand.leave()}
     on.pointercancel={hand.cancel()}
   ></canvas>

@@ -86,6 +86,7 @@ task grow {
     // A hidden tab gets no frames, and shouldn't make up for them all when it's shown again.
     ticks_due += min(now - last_frame, 250.0) / 1000.0 * F64(ticks_per_second)
     last_frame = now
+    if Window.matches_media("(prefers-reduced-motion: reduce)") { finish_growing() }
     while ticks_due >= 1.0 {
       @garden.tick()
       ticks_due -= 1.0

@@ -1,0 +1,70 @@
+import test_tabs { css, open_blank_tab, wait }
+import ./helpers { color_at, drag, open_empty, open_page, status, tally, tap, twine }
+
+with test_tabs
+
+test "a wire is strung and a shoot is planted with keys alone" {
+  tab = open_empty()
+  tab.focus(css("canvas"))
+  for key in ["enter", "up", "up", "up", "up", "enter"] { tab.press(key) }
+  expect tally(tab) == "1 wire" and color_at(tab, 600.0, 560.0) == twine
+  for key in ["2", "enter"] { tab.press(key) }
+  expect tally(tab) == "1 wire · 1 vine"
+}
+
+test "a wire that's begun with keys doesn't hold up the mouse" {
+  tab = open_empty()
+  tab.press_in(css("canvas"), "enter")
+  drag(tab, 400.0, 550.0, 400.0, 200.0)
+  expect tally(tab) == "1 wire" and color_at(tab, 400.0, 300.0) == twine
+}
+
+test "typing a title doesn't run shortcuts" {
+  tab = open_page()
+  tab.type("Title", "pf3?")
+  expect status(tab) == "Climbing" and tab.attribute("Wire", "aria-pressed") == "true"
+}
+
+test "the page says when a shoot has found nothing, until it's given a wire" {
+  tab = open_empty()
+  tab.click("Shoot")
+  tap(tab, 400.0, 700.0)
+  tab.click("Finish growing")
+  expect tab.has_text(css(".hint"), "1 shoot found nothing to hold.")
+  tab.click("Wire")
+  drag(tab, 425.0, 600.0, 425.0, 200.0)
+  tab.click("Finish growing")
+  expect not tab.has_text(css(".hint"), "found nothing")
+}
+
+test "someone who has asked for less motion gets the vines full grown" {
+  tab = open_blank_tab()
+  tab.set_reduced_motion(true)
+  tab.visit("/")
+  wait(100ms)
+  expect status(tab) == "Full grown"
+  tab.click("Arch")
+  wait(100ms)
+  expect status(tab) == "Full grown"
+}
+
+test "the help opens and closes" {
+  tab = open_page()
+  tab.click("Help")
+  expect tab.is_visible(css("dialog"))
+  tab.click("Close")
+  expect not tab.is_visible(css("dialog"))
+}
+
+test "the page fits a phone, and draws where it's touched" {
+  tab = open_empty()
+  tab.resize(360, 740, pixel_ratio: 3.0)
+  wait(500ms)
+  drag(tab, 400.0, 550.0, 400.0, 200.0)
+  expect not tab.overflows_horizontally(css("html")) and color_at(tab, 400.0, 300.0) == twine
+}
+
+test "random use doesn't break the page" {
+  set_time_limit(120s)
+  open_page().run_random_steps(40)
+}
