@@ -10,7 +10,7 @@ import ./studio
 pub table Tool | hint: Str {
   wire         | "Drag to string a wire. One that's nearly straight pulls taut."
   shoot        | "Flick a shoot in beneath a wire, or just tap there."
-  snip         | "Tap a vine to cut it there. Two side shoots wake below the cut."
+  snip         | "Tap a vine to cut it there. The nearest buds below wake as side shoots."
   remove       | "Tap a wire to take it down, or a vine's foot to pull it up."
 }
 

@@ -22,6 +22,7 @@ canvas {
   appearance: none;
   background: none;
   cursor: ew-resize;
+  filter: drop-shadow(0 0 8px #f7c948);
 }
 
 .sun::-webkit-slider-runnable-track { height: auto; background: none }
@@ -37,7 +38,7 @@ canvas {
   border: 3px dotted #e9a820;
   border-radius: 50%;
   background: radial-gradient(closest-side, #ffe184, #f2b32a 76%, transparent 82%) no-repeat;
-  box-shadow: 0 0 26px 8px #f7c94860;
+  box-shadow: none;
 }
 
 .sun::-moz-range-thumb {
@@ -49,5 +50,5 @@ canvas {
   border: 3px dotted #e9a820;
   border-radius: 50%;
   background: radial-gradient(closest-side, #ffe184, #f2b32a 76%, transparent 82%) no-repeat;
-  box-shadow: 0 0 26px 8px #f7c94860;
+  box-shadow: none;
 }

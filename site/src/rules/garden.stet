@@ -60,7 +60,7 @@ pub fn Garden.add_wire(edit self, points: [Point]) {
 pub fn Garden.plant(edit self, points: [Point], vigor: Size = 320) {
   var stem = Stem { nodes: path.evened(points).map(at => Node { at }), tip: :resting, vigor }
   heading = stem.heading_at(stem.nodes.size - 1)
-  stem.tip = tips.search(Sweep { heading, swing: tau * chance(@vines.stems.size) }, 45)
+  stem.tip = tips.search(Sweep { heading, swing: tau * chance(@vines.stems.size) }, 90)
   @vines.add(stem)
 }
 

@@ -168,3 +168,27 @@ test "a garden stops growing when it's full, and its wire runs out" {
   garden.finish_growing()
   expect 14_000 <= garden.vines.stems.sum(stem => stem.nodes.size) <= 14_010
 }
+
+test "a feeler can't skip a wire while its stem is lengthening either" {
+  var garden = Garden {}
+  for eighth in 0..8 {
+    middle = Point(600.0, 400.0)
+    garden.plant([middle, middle + point.toward(tau * F64(eighth) / 8.0) * 20.0])
+  }
+
+  while garden.is_growing() {
+    poses = garden.vines.stems.map(stem => stem.feeler())
+    garden.tick()
+    for index, before in poses {
+      after = garden.vines.stems[index].feeler()
+      for i, was in before {
+        expect (was.distance(after[i]) / 2.0).hypot(path.spacing / 2.0) < 4.5
+      }
+    }
+  }
+}
+
+test "a shoot reaches a wire that's well above it" {
+  garden = grown([[Point(200.0, 350.0), Point(600.0, 350.0)]], [shoot_at(400.0)])
+  expect wires_held(garden.vines.stems[0]) == [0]
+}

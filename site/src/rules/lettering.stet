@@ -83,8 +83,9 @@ fn string_line(edit garden: Garden, line: Str, top: F64, height: F64) {
   }
 }
 
+// The tip starts close, or it could swing past the foot and leave the bottom of the stroke bare.
 fn shoot_beneath(foot: Point, height: F64) -> List<Point> {
-  [foot + Point(0.0, 0.14 * height), foot + Point(0.0, 0.09 * height)]
+  [foot + Point(0.0, 0.14 * height), foot + Point(0.0, 0.05 * height)]
 }
 
 // Where strokes meet, the shoot starts right beside its own, a little way along and from below.

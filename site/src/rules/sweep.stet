@@ -21,9 +21,12 @@ pub const reach = F64(feeler_points) * spacing + touch_distance + 1.0
 // feeler began. `leaving` is the grip that the tip has just come from, if there's one.
 pub data Sweep is Json { heading: F64, swing: F64, age: Size = 0, leaving: Grip? = none }
 
+// How far the feeler has swung, from -1 on the left to 1 on the right.
+pub fn Sweep.lean(self) -> F64 { (@swing + F64(@age) * swing_per_tick).sin() }
+
 // An arc from the end of the stem. It grows to its full length while the sweep is young.
 pub fn Sweep.feeler(self, root: Point) -> List<Point> {
-  bend = widest_curl * (@swing + F64(@age) * swing_per_tick).sin() / F64(feeler_points)
+  bend = widest_curl * @lean() / F64(feeler_points)
   var feeler = List<Point>(), at = root
   for i in 0..min(1 + @age / 2, feeler_points) {
     at += toward(@heading + bend * F64(i)) * spacing

@@ -3,8 +3,11 @@ import ./coil { Grip, Way }
 import ./path { spacing }
 import ./point { Point, toward, turn_between, up }
 import ./stem { Node, Search, Stem, Tip, is_wound_right, may_follow }
-import ./sweep { Support, Sweep, Touch, first_touch, supports_near }
+import ./sweep { Support, Sweep, first_touch, supports_near }
 import ./wire { Wire }
+
+const ticks_per_stretch = 4
+const curl_nodes = 13
 
 // The nodes to add to a stem, and what its tip does next.
 pub data Step { nodes: List<Node> = [], tip: Tip }
@@ -54,7 +57,8 @@ fn feel(search: Search, root: Point, stems: [Stem], wires: [Wire]) -> Step {
   Step { nodes, tip: :winding }
 }
 
-// The feeler swings on, and now and then the stem behind it lengthens and bends toward the sky.
+// The feeler swings on, and now and then the stem behind it lengthens. It bends toward the sky,
+// and a little with each swing.
 fn sweep_on(search: Search, root: Point) -> Step {
   if search.sweep.age >= search.dozes_at { return Step { tip: :dozing(search.sweep) } }
 
@@ -67,11 +71,9 @@ fn sweep_on(search: Search, root: Point) -> Step {
   }
 
   next.stretch -= 1
-  next.sweep.heading += 0.015 * turn_between(heading, up)
+  next.sweep.heading += 0.015 * turn_between(heading, up) + 0.04 * search.sweep.lean()
   Step { nodes: [Node { at: root + toward(heading) * spacing }], tip: :searching(next) }
 }
-
-const ticks_per_stretch = 4
 
 // Sets a sweep going for long enough to use its stretch, and then to swing right round.
 pub fn search(sweep: Sweep, stretch: Size) -> Tip {
@@ -120,8 +122,6 @@ fn wind(stem: Stem, grip: Grip, wires: [Wire]) -> Step {
   heading = stem.heading_at(stem.nodes.size - 1)
   Step { tip: search(Sweep { heading, swing: 0.0, leaving: grip }, 6) }
 }
-
-const curl_nodes = 13
 
 // A vine that's spent ends in a flourish, which tightens as it goes. A short vine has a short one.
 fn curl(stem: Stem, end: Point, left: Size) -> Step {
