@@ -76,6 +76,8 @@ pub fn Stem.feeler(self) -> List<Point> {
 
 // The stem with no more than `size` nodes. If that takes off its tip, it grows no further.
 pub fn Stem.cut_to(self, size: Size) -> Stem {
+  claim identical(result.nodes[..], @nodes[..min(size, @nodes.size)])
+
   if size >= @nodes.size { return self }
   Stem { ..self, nodes: @nodes[..size], tip: :resting, leafed: min(@leafed, size) }
 }

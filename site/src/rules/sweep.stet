@@ -46,6 +46,20 @@ fn is_held(leaving: Grip?, wire: Size, bead: Size) -> Bool {
 
 // Every bead that's within reach of `root`, apart from those that the stem is holding.
 pub fn supports_near(wires: [Wire], root: Point, leaving: Grip?) -> List<Support> {
+  claim every wire, strung in wires {
+    every bead, at in strung.beads {
+      if at.distance(root) <= reach and not is_held(leaving, wire, bead) {
+        any support in result { identical(support, Support { wire, bead, at }) }
+      }
+    }
+  }
+
+  claim every support in result {
+    support.wire < wires.size
+      and support.bead < wires[support.wire].beads.size
+      and identical(support.at, wires[support.wire].beads[support.bead])
+  }
+
   var supports = List<Support>()
   for wire, strung in wires {
     for bead, at in strung.beads {

@@ -111,6 +111,14 @@ pub fn wound_beads(stems: [Stem], wire: Int) -> Set<Int> {
 }
 
 fn wind(stem: Stem, grip: Grip, wires: [Wire]) -> Step {
+  // A vine never lets go of a wire before its end.
+  claim if grip.wire < wires.size and 0 <= grip.bead + grip.way.step < wires[grip.wire].beads.size {
+    result.tip is :winding
+      and result.nodes is [node]
+      and node.grip is some(next)
+      and next.follows(grip)
+  }
+
   if wires.get(grip.wire) is some(wire) and grip.next(wire) is some(next) {
     return Step { nodes: [Node { at: next.position(wire), grip: next }], tip: :winding }
   }
