@@ -1,5 +1,5 @@
 import test_tabs { BrowserTab, becomes_true }
-import ./helpers { open_page, tally }
+import ./helpers { open_empty, open_page, tally }
 
 with test_tabs
 
@@ -35,4 +35,18 @@ test "the PNG is large enough to print" {
   expect becomes_true(10s, () => tab.downloads().size == 1)
   file = tab.downloads()[0]
   expect file.name == "hops-label.png" and file.body.be32(16) == 3600 and file.body.be32(20) == 2400
+}
+
+test "with the paper left out, a blank PNG is the same whichever paper is chosen" {
+  set_time_limit(120s)
+  tab = open_empty()
+  for field in ["Title", "Subtitle"] { tab.type(field, "") }
+  for saved, step in ["Leave out the paper", "Stout", "Leave out the paper"] {
+    tab.click(step)
+    tab.click("Save PNG")
+    expect becomes_true(10s, () => tab.downloads().size == saved + 1)
+  }
+
+  files = tab.downloads()
+  expect files[0] == files[1] and files[1] != files[2]
 }

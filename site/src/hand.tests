@@ -146,3 +146,13 @@ test "on the canvas, a vine covers its wire once a turn, and is hidden by it in 
 
   expect covered == 3 and not seen.has("#5f8a34")
 }
+
+test "a wire that's nearly straight pulls taut" {
+  tab = open_empty()
+  point_at(tab, 400.0, 700.0)
+  tab.pointer_down()
+  point_at(tab, 410.0, 450.0)
+  point_at(tab, 400.0, 200.0)
+  tab.pointer_up()
+  expect color_at(tab, 400.0, 450.0) == twine and color_at(tab, 408.0, 450.0) == bare_paper
+}

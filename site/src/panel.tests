@@ -49,7 +49,7 @@ test "moving the sun sets new cones, and a new leaf size grows new leaves" {
   tab.click("Finish growing")
   (leafy, _) = tally(tab).cut_text(" leaves")
   tab.type("Sun", "60")
-  expect tally(tab) == "{leafy} leaves" and status(tab) == "Ripening"
+  expect tally(tab) == "{leafy} leaves" and status(tab) == "Ripening" and tab.value("Sun") == "60"
   tab.click("Finish growing")
   expect tally(tab).ends_with("cones")
   tab.type("Leaf size", "56")

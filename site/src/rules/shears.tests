@@ -77,3 +77,17 @@ test "any job, at any moment, takes just what it said it would" (jobs: List<(Boo
     for _ in 0..ticks { garden.tick() }
   }
 }
+
+test "cones form where a vine that's pulled up had cast its shade" {
+  var garden = Garden { sun: -70 }
+  for x in [400.0, 480.0] {
+    garden.add_wire([Point(x, 600.0), Point(x, 250.0)])
+    garden.plant([Point(x, 700.0), Point(x, 610.0)], vigor: 0)
+  }
+
+  garden.finish_growing()
+  shaded = garden.vines.stems[1].nodes.count(node => node.bunch is not none)
+  work(edit garden, :pull_up(Place { stem: 0, node: 0 }))
+  garden.finish_growing()
+  expect garden.vines.stems[1].nodes.count(node => node.bunch is not none) > shaded
+}
