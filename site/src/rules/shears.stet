@@ -122,13 +122,16 @@ pub fn bud_below(vines: Vines, cut: Place) -> Place? {
 // A side shoot swings outward first, so that it doesn't fall straight back on its parent's wire.
 fn side_shoot(vines: Vines, bud: Place, side: F64) -> Stem {
   joint = vines.node(bud)
+
+  // The parent's heading is taken over a whole turn, so that its weaving doesn't skew the shoots.
+  below = vines.stems[bud.stem].nodes[max(bud.node - 12, 0)]
   sweep = Sweep {
-    heading: vines.stems[bud.stem].heading_at(bud.node) + side,
+    heading: (joint.at - below.at).angle() + side,
     swing: if side > 0.0 { 0.0 } else { pi },
     leaving: joint.grip,
   }
 
-  Stem { parent: bud, nodes: [Node { at: joint.at }], tip: tips.search(sweep, 16), vigor: 120 }
+  Stem { parent: bud, nodes: [Node { at: joint.at }], tip: tips.search(sweep, 22), vigor: 120 }
 }
 
 // The stems that held the wire go back to searching from where they found it.

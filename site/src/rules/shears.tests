@@ -91,3 +91,10 @@ test "cones form where a vine that's pulled up had cast its shade" {
   garden.finish_growing()
   expect garden.vines.stems[1].nodes.count(node => node.bunch is not none) > shaded
 }
+
+test "a side shoot reaches the next wire from any part of the coil" {
+  var garden = one_vine()
+  work(edit garden, :snip(Place { stem: 0, node: each(45, 55, 65, 75, 85, 95) }))
+  garden.finish_growing()
+  expect holds(garden.vines.stems[2], 1)
+}
