@@ -1,5 +1,6 @@
 // Saving the label as a picture.
 import browser
+import codec
 import icons { Icon }
 import widgets/toasts
 import ./art/painter { Painter }
@@ -12,15 +13,19 @@ const pixels_across = 3600
 
 var is_transparent = false
 
-action save_png() {
-  skip if running
-
+fn save_png() {
   canvas = document.create_element("canvas")
   painter = Painter(canvas, pixels_across, :living(studio.label.paper)) else return apologize()
   if not @is_transparent { painter.paint_paper() }
   painter.paint(scene.labeled(studio.garden, studio.label, has_rule: not @is_transparent))
-  picture = await canvas.blob("image/png") else return apologize()
-  Files.download(File([picture], "hops-label.png", type: "image/png"))
+  bytes = png_of(canvas) else return apologize()
+  Files.download(Files.from_bytes("hops-label.png", "image/png", bytes))
+}
+
+// A busy browser can put off making a blob for a long time, but it makes a data URL at once.
+fn png_of(canvas: HTMLCanvasElement) -> List<u8>? {
+  address = try canvas.to_data_url("image/png").as_text()
+  codec.from_base64(try address.strip_prefix("data:image/png;base64,"))
 }
 
 fn apologize() {

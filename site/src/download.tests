@@ -1,4 +1,4 @@
-import test_tabs { BrowserTab, becomes_true }
+import test_tabs { BrowserTab }
 import ./helpers { open_empty, open_page, tally }
 
 with test_tabs
@@ -32,7 +32,7 @@ test "the paper can be left out" {
 test "the PNG is large enough to print" {
   tab = open_page()
   tab.click("Save PNG")
-  expect becomes_true(10s, () => tab.downloads().size == 1)
+  expect tab.downloads().size == 1
   file = tab.downloads()[0]
   expect file.name == "hops-label.png" and file.body.be32(16) == 3600 and file.body.be32(20) == 2400
 }
@@ -44,7 +44,7 @@ test "with the paper left out, a blank PNG is the same whichever paper is chosen
   for saved, step in ["Leave out the paper", "Stout", "Leave out the paper"] {
     tab.click(step)
     tab.click("Save PNG")
-    expect becomes_true(10s, () => tab.downloads().size == saved + 1)
+    expect tab.downloads().size == saved + 1
   }
 
   files = tab.downloads()
