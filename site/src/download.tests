@@ -1,12 +1,7 @@
-import test_tabs { BrowserTab }
-import ./helpers { open_empty, open_page, tally }
+import test_tabs
+import ./helpers { open_empty, open_page, saved_svg, tally }
 
 with test_tabs
-
-fn saved_svg(tab: BrowserTab) -> Text {
-  tab.click("Save SVG")
-  (tab.downloads().last() else panic("nothing was saved")).text()
-}
 
 fn times(text: Str, part: Str) -> Int { text.split_text(part).list().size - 1 }
 

@@ -1,5 +1,7 @@
 import test_tabs { BrowserTab, css, wait }
-import ./helpers { bare_paper, color_at, drag, open_empty, point_at, status, tally, tap, twine }
+import ./helpers {
+  bare_paper, color_at, drag, open_empty, point_at, saved_svg, status, tally, tap, twine,
+}
 
 with test_tabs
 
@@ -155,4 +157,59 @@ test "a wire that's nearly straight pulls taut" {
   point_at(tab, 400.0, 200.0)
   tab.pointer_up()
   expect color_at(tab, 400.0, 450.0) == twine and color_at(tab, 408.0, 450.0) == bare_paper
+}
+
+// A paused vine that has outgrown its wire, with Snip in hand. Its tip ends at (446, 124).
+fn open_dozing_vine() -> BrowserTab {
+  tab = open_empty()
+  tab.click("Pause")
+  drag(tab, 450.0, 700.0, 450.0, 200.0)
+  tab.click("Shoot")
+  drag(tab, 420.0, 480.0, 425.0, 440.0)
+  tab.click("Finish growing")
+  tab.click("Snip")
+  tab
+}
+
+test "the preview of a snip on a tip rings that place, and withers nothing below it" {
+  set_time_limit(120s)
+  tab = open_dozing_vine()
+  (stem, leaves, bud) =
+    (color_at(tab, 465.5, 160.0), across(tab, 462.0, 170.0), color_at(tab, 446.0, 124.0))
+  expect stem != bare_paper and leaves.any(color => color != bare_paper)
+  point_at(tab, 450.0, 128.0)
+  expect color_at(tab, 465.5, 160.0) == stem and across(tab, 462.0, 170.0) == leaves
+  expect color_at(tab, 446.0, 124.0) != bud
+
+  // The ring's radius is 11, so it passes from 5 to 17 away on every side.
+  for (x, y) in [(1.0, 0.0), (-1.0, 0.0), (0.0, 1.0), (0.0, -1.0)] {
+    expect List
+      .filled_by(13, i => 5.0 + F64(i))
+      .any(away => color_at(tab, 450.0 + x * away, 128.0 + y * away) == "#ffffff")
+  }
+}
+
+test "what's left of a snipped tip is on the sheet and in the SVG" {
+  tab = open_dozing_vine()
+  (beyond, below) = ("Q458.0 136.3", "Q464.9 169.8")
+  expect color_at(tab, 458.0, 136.0) != bare_paper and saved_svg(tab).contains(beyond)
+  tap(tab, 465.0, 160.0)
+  wait(2s)
+  expect color_at(tab, 458.0, 136.0) == bare_paper and color_at(tab, 465.0, 170.0) != bare_paper
+  file = saved_svg(tab)
+  expect file.contains(below) and not file.contains(beyond)
+  expect tally(tab) == "1 wire · 1 vine · 2 side shoots · 14 leaves · 2 cones"
+}
+
+test "a snip on a tip is undone, redone and kept through a reload" {
+  tab = open_dozing_vine()
+  whole = saved_svg(tab)
+  tap(tab, 450.0, 128.0)
+  expect tally(tab) == "1 wire · 1 vine · 2 side shoots · 14 leaves · 2 cones"
+  snipped = saved_svg(tab)
+  tab.click("Undo")
+  expect saved_svg(tab) == whole and tally(tab) == "1 wire · 1 vine · 14 leaves · 2 cones"
+  tab.click("Redo")
+  tab.reload()
+  expect saved_svg(tab) == snipped
 }

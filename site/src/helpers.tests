@@ -40,3 +40,8 @@ pub fn tap(tab: BrowserTab, x: F64, y: F64) { drag(tab, x, y, x, y) }
 
 pub fn tally(tab: BrowserTab) -> Text { tab.texts(css(".tally")).join("") }
 pub fn status(tab: BrowserTab) -> Text { tab.texts(css("footer strong")).join("") }
+
+pub fn saved_svg(tab: BrowserTab) -> Text {
+  tab.click("Save SVG")
+  (tab.downloads().last() else panic("nothing was saved")).text()
+}

@@ -1,3 +1,6 @@
+import ./path
+import ./tally { Tally }
+
 // Two wires, 110 apart, with a vine on the left one.
 fn one_vine() -> Garden {
   var garden = Garden {}
@@ -97,4 +100,58 @@ test "a side shoot reaches the next wire from any part of the coil" {
   work(edit garden, :snip(Place { stem: 0, node: each(45, 55, 65, 75, 85, 95) }))
   garden.finish_growing()
   expect holds(garden.vines.stems[2], 1)
+}
+
+// A vine that has outgrown its wire. Its feeler curves from (462, 180) to (446, 124).
+fn dozing_vine() -> Garden {
+  var garden = Garden {}
+  garden.add_wire([Point(450.0, 700.0), Point(450.0, 200.0)])
+  garden.plant([Point(420.0, 480.0), Point(425.0, 440.0)])
+  garden.finish_growing()
+  garden
+}
+
+fn first_curve(garden: Garden) -> List<Point> {
+  garden.vines.stems[0].nodes.map(node => node.at) + garden.vines.stems[0].feeler()
+}
+
+test "a dozing tip is cut where it's aimed, and keeps its curve, leaves and cones below there" {
+  aim = each(Point(450.0, 128.0), Point(465.0, 160.0))
+  var garden = dozing_vine()
+  before = first_curve(garden)
+  work(edit garden, snip_at(garden, aim, 15.0))
+  stump = first_curve(garden)
+  expect stump[stump.size - 1].distance(aim) <= 6.0 and stump == before[..stump.size]
+  expect Tally(garden) == Tally { wires: 1, vines: 1, side_shoots: 2, leaves: 14, cones: 2 }
+}
+
+test "a snipped tip doesn't wake for a new wire" {
+  var garden = dozing_vine()
+  work(edit garden, snip_at(garden, Point(450.0, 128.0), 15.0))
+  stump = first_curve(garden)
+  garden.add_wire([Point(400.0, 110.0), Point(520.0, 110.0)])
+  garden.finish_growing()
+  expect first_curve(garden) == stump and not holds(garden.vines.stems[0], 1)
+  expect stump[stump.size - 1].distance(Point(450.0, 128.0)) <= 6.0
+}
+
+test "a snip on the wound part cuts at the nearest node" {
+  var garden = dozing_vine()
+  work(edit garden, snip_at(garden, Point(450.0, 300.0), 15.0))
+  expect first_curve(garden) == first_curve(dozing_vine())[..55]
+  expect garden.vines.stems.map(stem => stem.parent?.node) == [none, 49, 49]
+  expect Tally(garden) == Tally { wires: 1, vines: 1, side_shoots: 2, leaves: 7, cones: 1 }
+}
+
+test "a tip that's snipped as it sweeps keeps the bend that it had" {
+  var garden = Garden {}
+  garden.plant([Point(600.0, 700.0), Point(600.0, 680.0)])
+  for _ in 0..60 { garden.tick() }
+  before = first_curve(garden)
+  aim = before[before.size - 7].mix(before[before.size - 6], 1.0 / 3.5)
+  work(edit garden, snip_at(garden, aim, 15.0))
+  garden.finish_growing()
+  stump = first_curve(garden)
+  expect 14.0 <= path.length(before) - path.length(stump) <= 26.0
+  expect stump == before[..stump.size]
 }
