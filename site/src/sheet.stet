@@ -56,8 +56,8 @@ fn paint_job(painter: Painter, job: Job) {
   Painter { ..painter, palette: :withered }.paint(scene.taken_by(job, studio.garden))
   :snip(cut) = job else return
   vines = studio.garden.vines
-  if bud_below(vines, cut) is some(bud) { painter.paint_ring(vines.node(bud).at, 6.0, "#d9f76a") }
-  painter.paint_ring(vines.node(cut).at, 11.0, "#ffffff")
+  if bud_below(vines, cut) is some(bud) { painter.paint_ring(vines.point(bud), 6.0, "#d9f76a") }
+  painter.paint_ring(vines.point(cut), 11.0, "#ffffff")
 }
 
 fn paint_cutting(painter: Painter) {

@@ -72,7 +72,7 @@ fn Layers.add_stem(edit self, stem: Stem, index: Int, first: Size, clock: Int) {
 // The stem is broken into a strand for each pass in front of its wire or behind it. They meet
 // halfway between two nodes, where the coil is furthest out to the side.
 fn Layers.add_bine(edit self, stem: Stem, first: Size) {
-  points = stem.nodes.map(node => node.at) + stem.feeler()
+  points = stem.points()
   var run: List<Point> = [points[max(first - 1, 0)]]
   for i in max(first, 1)..points.size {
     run.push(points[i])

@@ -1,3 +1,6 @@
+import ../rules/path
+import ../rules/shears
+
 fn one_vine() -> Garden {
   var garden = Garden {}
   garden.add_wire([Point(400.0, 600.0), Point(400.0, 250.0)])
@@ -32,4 +35,78 @@ test "every leaf and every cone is drawn once" {
   cones = marks.count(mark => mark is :stamp(stamp) and stamp.figure is :cone)
   expect leaves > 0 and leaves == nodes.sum(node => node.leaves.size)
   expect cones > 0 and cones == nodes.sum(node => Int(node.bunch?.count else return 0))
+}
+
+// The lines of the stems in a picture. Stalks are thinner, or have no outline.
+fn bines(marks: [Mark]) -> List<List<Point>> {
+  marks.filter_map(mark => {
+    :strand(strand) = mark else return none
+    if strand.ink != :twine and strand.is_outlined and strand.width > 1.0 {
+      strand.points
+    } else {
+      none
+    }
+  })
+}
+
+fn bine_length(marks: [Mark]) -> F64 { bines(marks).sum(line => path.length(line)) }
+
+fn passes_through(line: [Point], at: Point) -> Bool {
+  any i in 1..line.size {
+    line[i - 1].distance(at) + at.distance(line[i]) < line[i - 1].distance(line[i]) + 1e-9
+  }
+}
+
+fn leaves_and_cones(marks: [Mark]) -> List<Mark> {
+  marks.filter(mark => mark is :stamp(stamp) and stamp.figure is :leaf(_, _) | :cone)
+}
+
+// After some growth, a tap on a stem, `back` quarters of a step from its end. With no `ticks`, the
+// garden is left to finish growing.
+data Tap { ticks: u8?, stem: u8, back: u8 }
+type Taps = List<Tap> where 1 <= it.size <= 5
+
+test "any snip cuts where it's aimed, and parts the picture into its preview and what stays" (
+  shoot_aside: u8,
+  taps: Taps,
+) {
+  var garden = Garden {}
+  for x in [400.0, 480.0] { garden.add_wire([Point(x, 500.0), Point(x, 380.0)]) }
+  foot = Point(400.0 + F64(shoot_aside), 560.0)
+  garden.plant([foot, foot - Point(0.0, 20.0)])
+
+  for tap in taps {
+    if tap.ticks is some(ticks) {
+      for _ in 0..ticks { garden.tick() }
+    } else {
+      garden.finish_growing()
+    }
+
+    lines = garden.vines.stems.map(stem => stem.points()).filter(line => line.size > 1)
+    if lines.is_empty() { return }
+    line = lines[Int(tap.stem) % lines.size].reversed()
+    step = Int(tap.back) / 4 % (line.size - 1)
+    check_snip(edit garden, line[step].mix(line[step + 1], F64(tap.back % 4) / 4.0))
+  }
+}
+
+fn check_snip(edit garden: Garden, aim: Point) {
+  some(:snip(cut)) = shears.snip_at(garden, aim, 16.0) else panic("a tap on a stem missed it")
+  expect garden.vines.point(cut).distance(aim) <= 6.0
+
+  (before, going, stems) = (whole(garden), taken_by(:snip(cut), garden), garden.vines.stems.size)
+
+  // What goes begins with the step that leads to the cut.
+  expect bines(going).any(line => line[..2].has(garden.vines.point(cut)))
+  Job.snip(cut).carry_out(edit garden)
+  after = whole(garden)
+
+  // A new side shoot is one step long.
+  sprouted = F64(garden.vines.stems.size - stems) * path.spacing
+  expect bine_length(after + going).is_near(bine_length(before) + sprouted, 1e-6)
+  parts = bines(after + going)
+  expect bines(before).all(line => line.all(at => parts.any(part => passes_through(part, at))))
+
+  (had, has) = (leaves_and_cones(before), leaves_and_cones(after + going))
+  expect had.size == has.size and had.all(mark => has.has(mark))
 }

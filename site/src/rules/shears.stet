@@ -11,9 +11,18 @@ pub type Job = snip(Place) | pull_up(root: Place) | take_down(wire: Size)
 
 // The node that's nearest a point. A feeler counts as part of its stem's last node.
 fn nearest_node(vines: Vines, at: Point, within: F64) -> Place? {
+  // What's picked is in reach, and nothing that's drawn is nearer. Only a miss picks nothing.
+  claim if result is some(place) { vines.point(place).distance(at) < within }
+  claim every stem in vines.stems {
+    every point in stem.points() {
+      not (point.distance(at)
+        < if result is some(place) { vines.point(place).distance(at) } else { within })
+    }
+  }
+
   var nearest: Place? = none, least = within
   for index, stem in vines.stems {
-    for node, point in stem.nodes.map(it => it.at) + stem.feeler() {
+    for node, point in stem.points() {
       if point.distance(at) >= least { continue }
       least = point.distance(at)
       nearest = Place { stem: index, node: min(node, stem.nodes.size - 1) }

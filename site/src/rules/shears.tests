@@ -111,9 +111,7 @@ fn dozing_vine() -> Garden {
   garden
 }
 
-fn first_curve(garden: Garden) -> List<Point> {
-  garden.vines.stems[0].nodes.map(node => node.at) + garden.vines.stems[0].feeler()
-}
+fn first_curve(garden: Garden) -> List<Point> { garden.vines.stems[0].points() }
 
 test "a dozing tip is cut where it's aimed, and keeps its curve, leaves and cones below there" {
   aim = each(Point(450.0, 128.0), Point(465.0, 160.0))

@@ -74,6 +74,9 @@ pub fn Stem.feeler(self) -> List<Point> {
   }
 }
 
+// All the points that the stem is drawn through: its nodes, and then its feeler.
+pub fn Stem.points(self) -> List<Point> { @nodes.map(node => node.at) + @feeler() }
+
 // The stem with no more than `size` nodes. If that takes off its tip, it grows no further.
 pub fn Stem.cut_to(self, size: Size) -> Stem {
   claim identical(result.nodes[..], @nodes[..min(size, @nodes.size)])

@@ -1,5 +1,6 @@
 // All of a garden's stems, and the third rule: pruning removes exactly the growth beyond the cut.
 import json { Json }
+import ./point { Point }
 import ./stem { Bunch, Leaf, Node, Place, Stem, Tip, is_wound_right, may_follow }
 
 // A stem that's pruned away stays in the list with no nodes, so that the others keep their numbers.
@@ -22,6 +23,8 @@ pub fn Vines.has(self, place: Place) -> Bool {
 }
 
 pub fn Vines.node(self, place: Place) -> read Node { @stems[place.stem].nodes[place.node] }
+
+pub fn Vines.point(self, place: Place) -> Point { @stems[place.stem].points()[place.node] }
 
 pub fn Vines.add(edit self, take stem: Stem) {
   require if stem.parent is some(parent) { @has(parent) }
