@@ -58,9 +58,9 @@ fn Layers.stacked(take self, take wires: List<Mark>) -> List<Mark> {
   marks
 }
 
-// Adds what a stem has from the node `first` onward.
+// Adds what a stem has from the point `first` onward.
 fn Layers.add_stem(edit self, stem: Stem, index: Int, first: Size, clock: Int) {
-  if first >= stem.nodes.size { return }
+  if first >= stem.point_count() { return }
   @add_bine(stem, first)
   for i in first..stem.nodes.size {
     node = stem.nodes[i]

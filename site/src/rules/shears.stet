@@ -9,8 +9,8 @@ import ./vines { Vines }
 
 pub type Job = snip(Place) | pull_up(root: Place) | take_down(wire: Size)
 
-// The node that's nearest a point. A feeler counts as part of its stem's last node.
-fn nearest_node(vines: Vines, at: Point, within: F64) -> Place? {
+// The place on a stem, as it's drawn, that's nearest a point.
+fn nearest_place(vines: Vines, at: Point, within: F64) -> Place? {
   // What's picked is in reach, and nothing that's drawn is nearer. Only a miss picks nothing.
   claim if result is some(place) { vines.point(place).distance(at) < within }
   claim every stem in vines.stems {
@@ -22,10 +22,35 @@ fn nearest_node(vines: Vines, at: Point, within: F64) -> Place? {
 
   var nearest: Place? = none, least = within
   for index, stem in vines.stems {
+    invariant if nearest is some(place) {
+      vines.is_drawn(place) and identical(least, vines.point(place).distance(at)) and least < within
+    } else {
+      identical(least, within)
+    }
+
+    invariant every done in 0..index {
+      every point in vines.stems[done].points() { not (point.distance(at) < least) }
+    }
+
     for node, point in stem.points() {
-      if point.distance(at) >= least { continue }
-      least = point.distance(at)
-      nearest = Place { stem: index, node: min(node, stem.nodes.size - 1) }
+      invariant if nearest is some(place) {
+        vines.is_drawn(place)
+          and identical(least, vines.point(place).distance(at))
+          and least < within
+      } else {
+        identical(least, within)
+      }
+
+      invariant every done in 0..index {
+        every other in vines.stems[done].points() { not (other.distance(at) < least) }
+      }
+
+      invariant every done in 0..node { not (stem.points()[done].distance(at) < least) }
+
+      if point.distance(at) < least {
+        least = point.distance(at)
+        nearest = Place { stem: index, node }
+      }
     }
   }
 
@@ -46,13 +71,17 @@ fn nearest_wire(garden: Garden, at: Point, within: F64) -> Size? {
 }
 
 pub fn snip_at(garden: Garden, at: Point, within: F64) -> Job? {
-  :snip(try nearest_node(garden.vines, at, within))
+  cut = try nearest_place(garden.vines, at, within)
+
+  // A shoot that's all feeler, if cut at its foot, goes whole. A lone node couldn't be seen.
+  is_at_foot = cut.node == 1 and garden.vines.stems[cut.stem].nodes.size == 1
+  :snip(if is_at_foot { Place { ..cut, node: 0 } } else { cut })
 }
 
 // A wire comes before a vine, or one that's overgrown could never be picked.
 pub fn removal_at(garden: Garden, at: Point, within: F64) -> Job? {
   if nearest_wire(garden, at, within) is some(wire) { return :take_down(wire) }
-  var place = try nearest_node(garden.vines, at, within)
+  var place = try nearest_place(garden.vines, at, within)
   while garden.vines.stems[place.stem].parent is some(parent) { place = parent }
   :pull_up(Place { stem: place.stem, node: 0 })
 }
@@ -73,9 +102,9 @@ fn Job.cuts(self, vines: Vines) -> List<Place> {
   }
 }
 
-// How many of each stem's nodes the job would leave.
+// How many of each stem's points the job would leave.
 pub fn Job.kept(self, vines: Vines) -> List<Size> {
-  var kept = vines.stems.map(stem => Size(stem.nodes.size))
+  var kept = vines.stems.map(stem => stem.point_count())
   for cut in @cuts(vines) {
     for index, size in vines.kept_by(cut) { kept[index] = min(kept[index], size) }
   }
@@ -95,7 +124,7 @@ pub fn Job.carry_out(self, edit garden: Garden) {
 }
 
 fn snip(edit vines: Vines, cut: Place) {
-  require vines.has(cut)
+  require vines.is_drawn(cut)
 
   // Apart from the pruning, a snip only adds side shoots, and those grow from below the cut.
   claim every index, size in (old vines).kept_by(cut) {

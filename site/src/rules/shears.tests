@@ -1,3 +1,4 @@
+import ./frames { Frame }
 import ./path
 import ./tally { Tally }
 
@@ -34,13 +35,13 @@ test "a joint's buds wake only once, and a cut below the first joint wakes none"
   expect vines.stems.map(stem => stem.nodes.size) == [9, 0, 0, 0, 0]
 }
 
-test "a snip on a feeler takes off that tip" {
+test "a snip on a feeler picks that point of it" {
   var garden = Garden {}
   garden.plant([Point(400.0, 700.0), Point(400.0, 630.0)])
   garden.finish_growing()
   stem = garden.vines.stems[0]
   expect snip_at(garden, stem.feeler()[17], 5.0)
-    == :snip(Place { stem: 0, node: stem.nodes.size - 1 })
+    == :snip(Place { stem: 0, node: stem.nodes.size + 17 })
   expect snip_at(garden, Point(600.0, 600.0), 15.0) is none
 }
 
@@ -74,7 +75,12 @@ test "any job, at any moment, takes just what it said it would" (jobs: List<(Boo
     before = garden.vines
     job.carry_out(edit garden)
     for index, size in job.kept(before) {
-      expect garden.vines.stems[index].nodes == before.stems[index].nodes[..size]
+      (was, now) = (before.stems[index], garden.vines.stems[index])
+      if size == was.points().size {
+        expect now == was
+      } else {
+        expect now.nodes == (was.nodes + was.feeler().map(soft => Node { at: soft }))[..size]
+      }
     }
 
     for _ in 0..ticks { garden.tick() }
@@ -104,7 +110,7 @@ test "a side shoot reaches the next wire from any part of the coil" {
 
 // A vine that has outgrown its wire. Its feeler curves from (462, 180) to (446, 124).
 fn dozing_vine() -> Garden {
-  var garden = Garden {}
+  var garden = Frame.empty.planted()
   garden.add_wire([Point(450.0, 700.0), Point(450.0, 200.0)])
   garden.plant([Point(420.0, 480.0), Point(425.0, 440.0)])
   garden.finish_growing()
@@ -142,7 +148,7 @@ test "a snip on the wound part cuts at the nearest node" {
 }
 
 test "a tip that's snipped as it sweeps keeps the bend that it had" {
-  var garden = Garden {}
+  var garden = Frame.empty.planted()
   garden.plant([Point(600.0, 700.0), Point(600.0, 680.0)])
   for _ in 0..60 { garden.tick() }
   before = first_curve(garden)
@@ -152,4 +158,21 @@ test "a tip that's snipped as it sweeps keeps the bend that it had" {
   stump = first_curve(garden)
   expect 14.0 <= path.length(before) - path.length(stump) <= 26.0
   expect stump == before[..stump.size]
+}
+
+test "the side shoots of a snipped tip come from the nearest joint, even one on its feeler" {
+  (node, joint) = each((90, 89), (99, 89), (100, 99), (107, 99))
+  var garden = dozing_vine()
+  before = first_curve(garden)
+  work(edit garden, :snip(Place { stem: 0, node }))
+  [stump, left, right] = garden.vines.stems else panic("there should be three stems")
+  expect stump.points() == before[..node] and stump.tip is :resting
+  expect left.nodes[0].at == before[joint] and right.nodes[0].at == before[joint]
+}
+
+test "a side shoot that's snipped as it sprouts is no longer counted" {
+  var garden = dozing_vine()
+  work(edit garden, snip_at(garden, Point(450.0, 128.0), 15.0))
+  work(edit garden, snip_at(garden, garden.vines.stems[1].feeler()[0], 15.0))
+  expect Tally(garden).side_shoots == 1
 }

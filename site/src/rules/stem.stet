@@ -23,7 +23,8 @@ pub data Node is Json {
 // Leaves, cones and side shoots all grow from joints.
 pub fn is_joint(node: Int) -> Bool { node % 10 == 9 }
 
-// A node, by its stem's number and how far along that stem it is.
+// A node, by its stem's number and how far along that stem it is. The count goes on past the last
+// node, along the feeler.
 pub data Place is Json { stem: Size, node: Size }
 
 // A search may add `stretch` more nodes to its stem. When its sweep is `dozes_at` ticks old it has
@@ -34,6 +35,14 @@ pub type Tip = searching(Search) | dozing(Sweep) | winding | curling(left: Size)
 pub Tip is Json
 
 pub fn Tip.is_moving(self) -> Bool { self is :searching(_) | :winding | :curling(_) }
+
+fn Tip.sweep(self) -> Sweep? {
+  match self {
+    :searching(search) => search.sweep
+    :dozing(sweep) => sweep
+    :winding | :curling(_) | :resting => none
+  }
+}
 
 // A side shoot has a parent. A stem that has more nodes than its `vigor` goes on to the end of its
 // wire, but doesn't look for another. Its first `leafed` nodes have had their chance of leaves.
@@ -67,20 +76,27 @@ pub fn Stem.heading_at(self, node: Int) -> F64 {
 // The soft end of the stem, if it has one.
 pub fn Stem.feeler(self) -> List<Point> {
   end = @nodes.last() else return []
-  match @tip {
-    :searching(search) => search.sweep.feeler(end.at)
-    :dozing(sweep) => sweep.feeler(end.at)
-    :winding | :curling(_) | :resting => []
-  }
+  sweep = @tip.sweep() else return []
+  sweep.feeler(end.at)
 }
 
 // All the points that the stem is drawn through: its nodes, and then its feeler.
 pub fn Stem.points(self) -> List<Point> { @nodes.map(node => node.at) + @feeler() }
 
-// The stem with no more than `size` nodes. If that takes off its tip, it grows no further.
-pub fn Stem.cut_to(self, size: Size) -> Stem {
-  claim identical(result.nodes[..], @nodes[..min(size, @nodes.size)])
+pub fn Stem.point_count(self) -> Size {
+  claim result == @points().size
 
-  if size >= @nodes.size { return self }
-  Stem { ..self, nodes: @nodes[..size], tip: :resting, leafed: min(@leafed, size) }
+  if @nodes.is_empty() { return 0 }
+  @nodes.size + (@tip.sweep()?.feeler_size() else 0)
+}
+
+// The stem with no more than `size` points. If that takes off its tip, it grows no further, and
+// what's left of its feeler firms up as it lies.
+pub fn Stem.cut_to(self, size: Size) -> Stem {
+  claim identical(result.points()[..], @points()[..min(size, @point_count())])
+  claim every node in 0..min(size, @nodes.size) { identical(result.nodes[node], @nodes[node]) }
+
+  if size >= @point_count() { return self }
+  nodes = @nodes + @feeler().map(at => Node { at })
+  Stem { ..self, nodes: nodes[..size], tip: :resting, leafed: min(@leafed, size) }
 }

@@ -24,11 +24,16 @@ pub data Sweep is Json { heading: F64, swing: F64, age: Size = 0, leaving: Grip?
 // How far the feeler has swung, from -1 on the left to 1 on the right.
 pub fn Sweep.lean(self) -> F64 { (@swing + F64(@age) * swing_per_tick).sin() }
 
-// An arc from the end of the stem. It grows to its full length while the sweep is young.
+// A feeler grows to its full length while the sweep is young.
+pub fn Sweep.feeler_size(self) -> Size { min(1 + @age / 2, feeler_points) }
+
+// An arc from the end of the stem.
 pub fn Sweep.feeler(self, root: Point) -> List<Point> {
+  claim result.size == @feeler_size()
+
   bend = widest_curl * @lean() / F64(feeler_points)
   var feeler = List<Point>(), at = root
-  for i in 0..min(1 + @age / 2, feeler_points) {
+  for i in 0..@feeler_size() {
     at += toward(@heading + bend * F64(i)) * spacing
     feeler.push(at)
   }

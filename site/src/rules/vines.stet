@@ -22,6 +22,11 @@ pub fn Vines.has(self, place: Place) -> Bool {
   place.stem < @stems.size and place.node < @stems[place.stem].nodes.size
 }
 
+// Whether a place is on a stem, either at a node or on its feeler.
+pub fn Vines.is_drawn(self, place: Place) -> Bool {
+  place.stem < @stems.size and place.node < @stems[place.stem].point_count()
+}
+
 pub fn Vines.node(self, place: Place) -> read Node { @stems[place.stem].nodes[place.node] }
 
 pub fn Vines.point(self, place: Place) -> Point { @stems[place.stem].points()[place.node] }
@@ -71,7 +76,7 @@ pub fn Vines.shed_leaves(edit self) {
   })
 }
 
-// A node is beyond a cut if the way from it down to the root leads through the cut.
+// A point is beyond a cut if the way from it down to the root leads through the cut.
 spec fn is_beyond(stems: [Stem], stem: Int, node: Int, cut: Place) -> Bool {
   decreases stem
   claim if result { stem >= cut.stem }
@@ -82,9 +87,9 @@ spec fn is_beyond(stems: [Stem], stem: Int, node: Int, cut: Place) -> Bool {
   parent.stem < stem and is_beyond(stems, parent.stem, parent.node, cut)
 }
 
-// How many nodes each stem would keep after a cut just below `cut`.
+// How many points each stem would keep after a cut just below `cut`.
 pub fn Vines.kept_by(self, cut: Place) -> List<Size> {
-  require @has(cut)
+  require @is_drawn(cut)
   claim result.size == @stems.size
   claim every index in 0..@stems.size { keeps_exactly(@stems, index, result[index], cut) }
 
@@ -98,7 +103,7 @@ pub fn Vines.kept_by(self, cut: Place) -> List<Size> {
     } else if stem.parent is some(parent) and parent.node >= kept[parent.stem] {
       kept.push(0)
     } else {
-      kept.push(stem.nodes.size)
+      kept.push(stem.point_count())
     }
   }
 
@@ -107,32 +112,36 @@ pub fn Vines.kept_by(self, cut: Place) -> List<Size> {
 
 spec fn keeps_exactly(stems: [Stem], index: Int, count: Int, cut: Place) -> Bool {
   0 <= index < stems.size
-    and count <= stems[index].nodes.size
-    and every node in 0..stems[index].nodes.size {
+    and count <= stems[index].point_count()
+    and every node in 0..stems[index].point_count() {
       (node < count) == not is_beyond(stems, index, node, cut)
     }
 }
 
 pub fn Vines.prune(edit self, cut: Place) {
-  require @has(cut)
+  require @is_drawn(cut)
   claim @stems.size == old @stems.size
 
-  // A node goes if it's beyond the cut, and stays if it isn't.
+  // A point goes if it's beyond the cut, and stays if it isn't, on a feeler as anywhere else.
   claim every index in 0..@stems.size {
-    keeps_exactly(old @stems, index, @stems[index].nodes.size, cut)
+    keeps_exactly(old @stems, index, @stems[index].point_count(), cut)
   }
 
   // What stays is untouched, with all that grows on it.
   claim every index in 0..@stems.size {
     @stems[index].parent == (old @stems)[index].parent
-      and every node in 0..@stems[index].nodes.size {
+      and identical(
+        @stems[index].points()[..],
+        (old @stems)[index].points()[..@stems[index].point_count()],
+      )
+      and every node in 0..min(@stems[index].point_count(), (old @stems)[index].nodes.size) {
         identical(@stems[index].nodes[node], (old @stems)[index].nodes[node])
       }
   }
 
   // A stem that loses nothing keeps its tip too, and one that loses its tip stops growing.
   claim every index in 0..@stems.size {
-    if @stems[index].nodes.size == (old @stems)[index].nodes.size {
+    if @stems[index].point_count() == (old @stems)[index].point_count() {
       identical(@stems[index], (old @stems)[index])
     } else {
       @stems[index].tip is :resting
