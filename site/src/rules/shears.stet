@@ -12,12 +12,10 @@ pub type Job = snip(Place) | pull_up(root: Place) | take_down(wire: Size)
 // The place on a stem, as it's drawn, that's nearest a point.
 fn nearest_place(vines: Vines, at: Point, within: F64) -> Place? {
   // What's picked is in reach, and nothing that's drawn is nearer. Only a miss picks nothing.
-  claim if result is some(place) { vines.point(place).distance(at) < within }
+  spec limit = if result is some(place) { vines.point(place).distance(at) } else { within }
+  claim if result is some(place) { vines.is_drawn(place) and limit < within }
   claim every stem in vines.stems {
-    every point in stem.points() {
-      not (point.distance(at)
-        < if result is some(place) { vines.point(place).distance(at) } else { within })
-    }
+    every point in stem.points() { not (point.distance(at) < limit) }
   }
 
   var nearest: Place? = none, least = within
@@ -28,19 +26,7 @@ fn nearest_place(vines: Vines, at: Point, within: F64) -> Place? {
       identical(least, within)
     }
 
-    invariant every done in 0..index {
-      every point in vines.stems[done].points() { not (point.distance(at) < least) }
-    }
-
     for node, point in stem.points() {
-      invariant if nearest is some(place) {
-        vines.is_drawn(place)
-          and identical(least, vines.point(place).distance(at))
-          and least < within
-      } else {
-        identical(least, within)
-      }
-
       invariant every done in 0..index {
         every other in vines.stems[done].points() { not (other.distance(at) < least) }
       }

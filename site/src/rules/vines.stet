@@ -95,7 +95,7 @@ pub fn Vines.kept_by(self, cut: Place) -> List<Size> {
 
   var kept = List<Size>()
   for index, stem in @stems {
-    invariant kept.size == index
+    // A parent comes before its side shoots, so its count is already right when they need it.
     invariant every done in 0..index { keeps_exactly(@stems, done, kept[done], cut) }
 
     if index == cut.stem {
