@@ -168,6 +168,9 @@ fn open_dozing_vine() -> BrowserTab {
   drag(tab, 420.0, 480.0, 425.0, 440.0)
   tab.click("Finish growing")
   tab.click("Snip")
+
+  // The words would be printed over the tip.
+  for field in ["Title", "Subtitle"] { tab.type(field, "") }
   tab
 }
 
