@@ -95,6 +95,9 @@ pub fn Stem.point_count(self) -> Size {
 pub fn Stem.cut_to(self, size: Size) -> Stem {
   claim identical(result.points()[..], @points()[..min(size, @point_count())])
   claim every node in 0..min(size, @nodes.size) { identical(result.nodes[node], @nodes[node]) }
+  claim every node in @nodes.size..result.nodes.size {
+    identical(result.nodes[node], Node { at: result.nodes[node].at })
+  }
 
   if size >= @point_count() { return self }
   nodes = @nodes + @feeler().map(at => Node { at })
