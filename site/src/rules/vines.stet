@@ -39,6 +39,11 @@ pub fn Vines.add(edit self, take stem: Stem) {
   @stems.push(stem)
 }
 
+spec fn differ_only_at(before: [Stem], after: [Stem], index: Int) -> Bool {
+  after.size == before.size
+    and every other in 0..before.size { other == index or identical(after[other], before[other]) }
+}
+
 // Lengthens a stem, and leaves what it already had as it was.
 pub fn Vines.extend(edit self, index: Size, nodes: [Node], tip: Tip) {
   require index < @stems.size and not @stems[index].nodes.is_empty()
@@ -47,6 +52,11 @@ pub fn Vines.extend(edit self, index: Size, nodes: [Node], tip: Tip) {
     may_follow(last, first)
   }
 
+  spec was = (old @stems)[index]
+  claim differ_only_at(old @stems, @stems, index)
+  claim identical(@stems[index].nodes[..], was.nodes + nodes)
+  claim identical(@stems[index], Stem { ..was, nodes: @stems[index].nodes, tip })
+
   edit stem = @stems[index]
   stem.nodes.extend(nodes)
   stem.tip = tip
@@ -54,21 +64,47 @@ pub fn Vines.extend(edit self, index: Size, nodes: [Node], tip: Tip) {
 
 // Gives these leaves to the first node of a stem that hasn't had its turn.
 pub fn Vines.leaf_out(edit self, index: Size, take leaves: List<Leaf>) {
+  require index < @stems.size and @stems[index].leafed < @stems[index].nodes.size
+  spec was = (old @stems)[index]
+  spec node = Node { ..was.nodes[was.leafed], leaves: old leaves }
+  claim differ_only_at(old @stems, @stems, index)
+  claim identical(@stems[index].nodes[..], was.nodes.with_item_at(was.leafed, node))
+  claim identical(@stems[index], Stem { ..was, nodes: @stems[index].nodes, leafed: was.leafed + 1 })
+
   edit stem = @stems[index]
   stem.nodes[stem.leafed].leaves = leaves
   stem.leafed += 1
 }
 
 pub fn Vines.hang(edit self, place: Place, bunch: Bunch) {
+  require @has(place)
+  spec was = (old @stems)[place.stem]
+  spec node = Node { ..was.nodes[place.node], bunch }
+  claim differ_only_at(old @stems, @stems, place.stem)
+  claim identical(@stems[place.stem].nodes[..], was.nodes.with_item_at(place.node, node))
+  claim identical(@stems[place.stem], Stem { ..was, nodes: @stems[place.stem].nodes })
+
   @stems[place.stem].nodes[place.node].bunch = bunch
 }
 
 pub fn Vines.pick_cones(edit self) {
+  claim @stems.size == old @stems.size
+  claim every index, was in old @stems {
+    identical(@stems[index], Stem { ..was, nodes: @stems[index].nodes })
+      and identical(@stems[index].nodes[..], was.nodes.map(it => Node { ..it, bunch: none })[..])
+  }
+
   @stems =
     @stems.map(stem => Stem { ..stem, nodes: stem.nodes.map(it => Node { ..it, bunch: none }) })
 }
 
 pub fn Vines.shed_leaves(edit self) {
+  claim @stems.size == old @stems.size
+  claim every index, was in old @stems {
+    identical(@stems[index], Stem { ..was, nodes: @stems[index].nodes, leafed: 0 })
+      and identical(@stems[index].nodes[..], was.nodes.map(it => Node { ..it, leaves: [] })[..])
+  }
+
   @stems = @stems.map(stem => Stem {
     ..stem,
     nodes: stem.nodes.map(it => Node { ..it, leaves: [] }),
