@@ -49,19 +49,27 @@ fn is_held(leaving: Grip?, wire: Size, bead: Size) -> Bool {
   leaving is some(grip) and grip.wire == wire and (grip.bead - bead).abs() <= 4
 }
 
+// Whether a tip may take a bead: it's on a wire, within reach, and more than four beads from the
+// grip that the stem is leaving.
+pub spec fn is_on_offer(wires: [Wire], root: Point, leaving: Grip?, wire: Int, bead: Int) -> Bool {
+  0 <= wire < wires.size
+    and 0 <= bead < wires[wire].beads.size
+    and wires[wire].beads[bead].distance(root) <= reach
+    and if leaving is some(grip) and grip.wire == wire { not -4 <= bead - grip.bead <= 4 }
+}
+
 // Every bead that's within reach of `root`, apart from those that the stem is holding.
 pub fn supports_near(wires: [Wire], root: Point, leaving: Grip?) -> List<Support> {
   claim every wire, strung in wires {
     every bead, at in strung.beads {
-      if at.distance(root) <= reach and not is_held(leaving, wire, bead) {
+      if is_on_offer(wires, root, leaving, wire, bead) {
         any support in result { identical(support, Support { wire, bead, at }) }
       }
     }
   }
 
   claim every support in result {
-    support.wire < wires.size
-      and support.bead < wires[support.wire].beads.size
+    is_on_offer(wires, root, leaving, support.wire, support.bead)
       and identical(support.at, wires[support.wire].beads[support.bead])
   }
 
