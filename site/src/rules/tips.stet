@@ -3,14 +3,103 @@ import ./coil { Grip, Way }
 import ./path { spacing }
 import ./point { Point, toward, turn_between, up }
 import ./stem { Node, Search, Stem, Tip, is_wound_right, may_follow }
-import ./sweep { Support, Sweep, first_touch, supports_near }
+import ./sweep { Support, Sweep, first_touch, is_on_offer, supports_near, touch_distance }
 import ./wire { Wire }
 
 const ticks_per_stretch = 4
+const ticks_per_grip = 2
+const ticks_per_curl = 3
 const curl_nodes = 13
 
 // The nodes to add to a stem, and what its tip does next.
 pub data Step { nodes: List<Node> = [], tip: Tip }
+
+// Whether the rules let a stem gain the nodes `added` in this tick, and end it with `tip`. Only a
+// tip that has stopped, or is between two steps, may do nothing.
+pub spec fn is_due(stem: Stem, wires: [Wire], clock: Int, added: [Node], tip: Tip) -> Bool {
+  is_idle = added.is_empty() and identical(tip, stem.tip)
+  end = stem.nodes.last() else return is_idle
+  match stem.tip {
+    :searching(search) => if tip is :winding {
+      takes_first_support(search.sweep, end.at, wires, added)
+    } else {
+      is_clear(search.sweep, end.at, wires, search.sweep.feeler_size())
+        and holds_nothing(added)
+        and sweeps_on(search, tip)
+    }
+    :winding if clock % ticks_per_grip == 0 => {
+      if end.grip is some(grip) { winds_on(grip, wires, added, tip) } else { is_idle }
+    }
+    :curling(left) if clock % ticks_per_curl == 0 => {
+      holds_nothing(added) and (tip is :resting or tip is :curling(less) and less < left)
+    }
+    else => is_idle
+  }
+}
+
+spec fn holds_nothing(nodes: [Node]) -> Bool {
+  every node in nodes { node.grip is none }
+}
+
+// Whether a point of the feeler touches a bead that the tip may take.
+spec fn meets(sweep: Sweep, root: Point, wires: [Wire], along: Int, wire: Int, bead: Int) -> Bool {
+  0 <= along < sweep.feeler_size()
+    and is_on_offer(wires, root, sweep.leaving, wire, bead)
+    and sweep.feeler(root)[along].distance(wires[wire].beads[bead]) <= touch_distance
+}
+
+// Whether the feeler's first `size` points touch nothing.
+spec fn is_clear(sweep: Sweep, root: Point, wires: [Wire], size: Int) -> Bool {
+  every along in 0..size {
+    every wire in 0..wires.size {
+      every bead in 0..wires[wire].beads.size { not meets(sweep, root, wires, along, wire, bead) }
+    }
+  }
+}
+
+// The last new node holds a bead that the feeler touches, and it touches none nearer its root.
+spec fn takes_first_support(sweep: Sweep, root: Point, wires: [Wire], added: [Node]) -> Bool {
+  last = added.last() else return false
+  grip = last.grip else return false
+  holds_nothing(added[..added.size - 1])
+    and is_in_place(last, wires)
+    and any along in 0..sweep.feeler_size() {
+      meets(sweep, root, wires, along, grip.wire, grip.bead) and is_clear(sweep, root, wires, along)
+    }
+}
+
+// The sweep takes its very next pose, or once its time is up, dozes in the one that it has tried.
+spec fn sweeps_on(search: Search, tip: Tip) -> Bool {
+  if search.sweep.age >= search.dozes_at { return identical(tip, :dozing(search.sweep)) }
+  tip is :searching(next)
+    and next.sweep.age == search.sweep.age + 1
+    and identical(next.sweep.swing, search.sweep.swing)
+    and next.sweep.leaving == search.sweep.leaving
+    and next.dozes_at == search.dozes_at
+}
+
+// A vine takes the next step round its wire. It lets go only at the wire's end, and if it then
+// sweeps again, that last grip is the one that it's leaving.
+spec fn winds_on(grip: Grip, wires: [Wire], added: [Node], tip: Tip) -> Bool {
+  if grip.wire < wires.size and 0 <= grip.bead + grip.way.step < wires[grip.wire].beads.size {
+    tip is :winding
+      and added is [node]
+      and node.grip is some(next)
+      and next.follows(grip)
+      and is_in_place(node, wires)
+  } else {
+    added.is_empty()
+      and (tip is :curling(_) or tip is :searching(next) and next.sweep.leaving == grip)
+  }
+}
+
+// Whether a node holds a bead that's there, and lies where its grip says.
+spec fn is_in_place(node: Node, wires: [Wire]) -> Bool {
+  node.grip is some(grip)
+    and grip.wire < wires.size
+    and grip.bead < wires[grip.wire].beads.size
+    and identical(node.at, grip.position(wires[grip.wire]))
+}
 
 // Returns none if the stem has nothing to do in this tick.
 pub fn next_step(stem: Stem, stems: [Stem], wires: [Wire], clock: Int) -> Step? {
@@ -20,11 +109,17 @@ pub fn next_step(stem: Stem, stems: [Stem], wires: [Wire], clock: Int) -> Step? 
       and (step.nodes.is_empty() or may_follow(stem.nodes[stem.nodes.size - 1], step.nodes[0]))
   }
 
+  claim if result is some(step) {
+    is_due(stem, wires, clock, step.nodes, step.tip)
+  } else {
+    is_due(stem, wires, clock, [], stem.tip)
+  }
+
   end = try stem.nodes.last()
   match stem.tip {
     :searching(search) => feel(search, end.at, stems, wires)
-    :winding if clock % 2 == 0 => wind(stem, try end.grip, wires)
-    :curling(left) if clock % 3 == 0 => curl(stem, end.at, left)
+    :winding if clock % ticks_per_grip == 0 => wind(stem, try end.grip, wires)
+    :curling(left) if clock % ticks_per_curl == 0 => curl(stem, end.at, left)
     else => none
   }
 }
