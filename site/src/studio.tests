@@ -46,6 +46,20 @@ test "a saved garden that can't be read gives way to the first one" {
   expect tally(tab) == "6 wires · 6 vines"
 }
 
+test "a saved garden with a tip that could never stop gives way too" {
+  (nodes, tip, expected) = each(
+    (`[{"at": {"x": 400, "y": 700}}]`, "resting", "1 vine"),
+    (`[{"at": {"x": 400, "y": 700}}]`, "winding", "6 wires · 6 vines"),
+    ("[]", "winding", "6 wires · 6 vines"),
+  )
+
+  tab = open_empty()
+  stem = "\{\"nodes\": {nodes}, \"tip\": \"{tip}\"}"
+  tab.store(:local, "garden", `{"vines": {"stems": [` + stem + "]}}")
+  tab.reload()
+  expect tally(tab) == expected
+}
+
 test "drawing goes on when the browser's storage is full" {
   tab = open_empty()
   tab.set_storage_full(true)

@@ -58,6 +58,8 @@ pub fn Garden.add_wire(edit self, points: [Point]) {
 
 // Adds a bare stem along `points`, whose last point is its tip.
 pub fn Garden.plant(edit self, points: [Point], vigor: Size = 320) {
+  require not points.is_empty()
+
   var stem = Stem { nodes: path.evened(points).map(at => Node { at }), tip: :resting, vigor }
   heading = stem.heading_at(stem.nodes.size - 1)
   stem.tip = tips.search(Sweep { heading, swing: tau * chance(@vines.stems.size) }, 90)

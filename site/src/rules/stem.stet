@@ -67,6 +67,11 @@ pub fn may_follow(before: Node, after: Node) -> Bool {
   }
 }
 
+// A tip that's moving grows from its stem's last node, which for a winding tip has to hold a wire.
+pub fn can_grow_from(last: Node?, tip: Tip) -> Bool {
+  if tip is :winding { last?.grip is not none } else { tip is :resting or last is not none }
+}
+
 // The way that the stem points at a node.
 pub fn Stem.heading_at(self, node: Int) -> F64 {
   if @nodes.size < 2 { return up }

@@ -1,11 +1,13 @@
 // All of a garden's stems, and the third rule: pruning removes exactly the growth beyond the cut.
 import json { Json }
 import ./point { Point }
-import ./stem { Bunch, Leaf, Node, Place, Stem, Tip, is_wound_right, may_follow }
+import ./stem { Bunch, Leaf, Node, Place, Stem, Tip, can_grow_from, is_wound_right, may_follow }
 
 // A stem that's pruned away stays in the list with no nodes, so that the others keep their numbers.
 pub type Vines { pub readonly stems: List<Stem> }
   claim every stem in @stems { is_wound_right(stem.nodes) }
+  // No tip is stuck, which would keep the garden growing for ever.
+  claim every stem in @stems { can_grow_from(stem.nodes.last(), stem.tip) }
   // Nothing hangs in the air: a side shoot grows from a node that's still there, on an older stem.
   claim every index in 0..@stems.size {
     if @stems[index].parent is some(parent) {
@@ -33,7 +35,7 @@ pub fn Vines.point(self, place: Place) -> Point { @stems[place.stem].points()[pl
 
 pub fn Vines.add(edit self, take stem: Stem) {
   require if stem.parent is some(parent) { @has(parent) }
-  proved require is_wound_right(stem.nodes)
+  proved require is_wound_right(stem.nodes) and can_grow_from(stem.nodes.last(), stem.tip)
   claim identical(@stems, old @stems + [old stem])
 
   @stems.push(stem)
@@ -47,7 +49,7 @@ spec fn differ_only_at(before: [Stem], after: [Stem], index: Int) -> Bool {
 // Lengthens a stem, and leaves what it already had as it was.
 pub fn Vines.extend(edit self, index: Size, nodes: [Node], tip: Tip) {
   require index < @stems.size and not @stems[index].nodes.is_empty()
-  proved require is_wound_right(nodes)
+  proved require is_wound_right(nodes) and can_grow_from((@stems[index].nodes + nodes).last(), tip)
   proved require if nodes.first() is some(first) and @stems[index].nodes.last() is some(last) {
     may_follow(last, first)
   }
