@@ -68,6 +68,9 @@ pub fn Grip.next(self, wire: Wire) -> Grip? {
 }
 
 pub fn Grip.position(self, wire: Wire) -> Point {
+  require @bead < wire.beads.size
+  claim never panics
+
   wire.beads[@bead] + right_of(wire, @bead, @way) * (radius * F64(@rightward()) / 100.0)
 }
 

@@ -25,6 +25,7 @@ pub fn is_lit(stems: [Stem], at: Point, sun: Sun, leaf_size: LeafSize) -> Bool {
 // The bunch that forms at a joint, if it has both light and room. A plant's foot bears none.
 pub fn form(stems: [Stem], place: Place, sun: Sun, leaf_size: LeafSize, clock: Size) -> Bunch? {
   claim if result is some(bunch) { is_lit(stems, bunch.at, sun, leaf_size) }
+  claim if result is not none { stems[place.stem].nodes[place.node].bunch is none }
 
   joint = stems[place.stem].nodes[place.node]
   is_foot = joint.grip is none and stems[place.stem].parent is none

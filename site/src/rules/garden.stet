@@ -6,10 +6,10 @@ import ./cones { Sun }
 import ./leaves { LeafSize }
 import ./path
 import ./point { Point }
-import ./stem { Leaf, Node, Place, Stem, is_joint }
+import ./stem { Leaf, Node, Place, Stem, has_same_course, is_joint, keeps_growth }
 import ./sweep { Sweep }
 import ./tips
-import ./vines { Vines }
+import ./vines { Vines, differ_only_at }
 import ./wire { Wire }
 
 pub const ticks_per_second = 60
@@ -44,12 +44,26 @@ pub data Garden is Json {
 
 pub fn Garden.is_full(self) -> Bool { @vines.stems.sum(stem => stem.nodes.size) >= most_nodes }
 
+spec fn node_count(stems: [Stem]) -> Int { stems.sum(stem => stem.nodes.size) }
+
 pub fn Garden.has_wire_for(self, points: [Point]) -> Bool {
   path.length(points) / path.spacing <= F64(most_beads - @wires.sum(wire => wire.beads.size))
 }
 
+// A dozing tip sweeps on from the pose that it was in, and nothing else changes.
+spec fn is_woken(was: Stem, now: Stem) -> Bool {
+  :dozing(sweep) = was.tip else return identical(now, was)
+  identical(now, Stem { ..was, tip: now.tip })
+    and now.tip is :searching(search)
+    and identical(search.sweep, sweep)
+}
+
 // A new wire sets every dozing tip sweeping again.
 pub fn Garden.add_wire(edit self, points: [Point]) {
+  claim identical(@wires, old @wires + [Wire.along(points)])
+  claim @vines.stems.size == old @vines.stems.size
+  claim every index, was in old @vines.stems { is_woken(was, @vines.stems[index]) }
+
   @wires.push(Wire.along(points))
   for index in 0..@vines.stems.size {
     if @vines.stems[index].tip is :dozing(sweep) { @vines.extend(index, [], tips.search(sweep, 0)) }
@@ -59,6 +73,9 @@ pub fn Garden.add_wire(edit self, points: [Point]) {
 // Adds a bare stem along `points`, whose last point is its tip.
 pub fn Garden.plant(edit self, points: [Point], vigor: Size = 320) {
   require not points.is_empty()
+  claim identical(@wires, old @wires)
+  claim @vines.stems is [.., planted] and planted.tip is :searching(_) and planted.parent is none
+  claim identical(@vines.stems[..@vines.stems.size - 1], (old @vines.stems)[..])
 
   var stem = Stem { nodes: path.evened(points).map(at => Node { at }), tip: :resting, vigor }
   heading = stem.heading_at(stem.nodes.size - 1)
@@ -66,14 +83,24 @@ pub fn Garden.plant(edit self, points: [Point], vigor: Size = 320) {
   @vines.add(stem)
 }
 
+spec fn keeps_every_course(was: Garden, now: Garden) -> Bool {
+  identical(now.wires, was.wires)
+    and now.vines.stems.size == was.vines.stems.size
+    and every index, stem in was.vines.stems { has_same_course(stem, now.vines.stems[index]) }
+}
+
 // The cones form afresh, wherever the light now falls.
 pub fn Garden.move_sun(edit self, sun: Sun) {
+  claim keeps_every_course(old self, self)
+
   @sun = sun
   @vines.pick_cones()
   @ripened = 0
 }
 
 pub fn Garden.resize_leaves(edit self, size: LeafSize) {
+  claim keeps_every_course(old self, self)
+
   @leaf_size = size
   @vines.pick_cones()
   @vines.shed_leaves()
@@ -93,25 +120,91 @@ pub fn Garden.season(self) -> Season {
 
 pub fn Garden.is_growing(self) -> Bool { @season() != :grown }
 
+// Whether a stem's tip has had its turn in a tick, and done as the rules ask.
+spec fn took_its_turn(was: Stem, now: Stem, wires: [Wire], clock: Int) -> Bool {
+  now.nodes.size >= was.nodes.size
+    and tips.is_due(was, wires, clock, now.nodes[was.nodes.size..], now.tip)
+}
+
+// Whether the wires and the stems are the same ones, and no stem has lost anything.
+spec fn has_only_grown(was: Garden, now: Garden) -> Bool {
+  identical(now.wires, was.wires)
+    and now.vines.stems.size == was.vines.stems.size
+    and every index, stem in was.vines.stems { keeps_growth(stem, now.vines.stems[index]) }
+}
+
 pub fn Garden.tick(edit self) {
+  claim @clock == old @clock + 1 and has_only_grown(old self, self)
+
+  // Until the garden is full, every tip takes its turn, once in each tick.
+  claim node_count(@vines.stems) >= most_nodes or every index, was in old @vines.stems {
+    took_its_turn(was, @vines.stems[index], @wires, @clock)
+  }
+
+  claim before Vines.hang(vines, _, bunch) {
+    cones.is_lit(vines.stems, bunch.at, old @sun, old @leaf_size)
+  }
+
   @clock += 1
   if @season() == :climbing {
     @ripened = 0
     for index in 0..@vines.stems.size {
+      invariant @clock == old @clock + 1 and has_only_grown(old self, self)
+      invariant @sun == old @sun and @leaf_size == old @leaf_size
+      invariant every later in index..@vines.stems.size {
+        identical(@vines.stems[later], (old @vines.stems)[later])
+      }
+
+      invariant node_count(@vines.stems) >= most_nodes or every done in 0..index {
+        took_its_turn((old @vines.stems)[done], @vines.stems[done], @wires, @clock)
+      }
+
       @advance_tip(index)
+      spec advanced = @vines.stems[index]
       @open_leaves(index)
+      proof leaves_change_no_turn(
+        (old @vines.stems)[index],
+        advanced,
+        @vines.stems[index],
+        @wires,
+        @clock,
+      )
     }
   } else {
-    for _ in 0..3 { @ripen() }
+    for _ in 0..3 {
+      invariant has_only_grown(old self, self) and keeps_every_course(old self, self)
+
+      @ripen()
+    }
   }
 }
 
+proof fn leaves_change_no_turn(was: Stem, bare: Stem, leafy: Stem, wires: [Wire], clock: Int) {
+  require has_same_course(bare, leafy)
+  claim if took_its_turn(was, bare, wires, clock) { took_its_turn(was, leafy, wires, clock) }
+}
+
 fn Garden.advance_tip(edit self, index: Size) {
+  require index < @vines.stems.size
+  claim identical(self, Garden { ..old self, vines: @vines })
+  claim differ_only_at(old @vines.stems, @vines.stems, index)
+  claim keeps_growth((old @vines.stems)[index], @vines.stems[index])
+  claim node_count(@vines.stems) >= node_count(old @vines.stems)
+  claim node_count(@vines.stems) >= most_nodes
+    or took_its_turn((old @vines.stems)[index], @vines.stems[index], @wires, @clock)
+
   step = tips.next_step(@vines.stems[index], @vines.stems, @wires, @clock) else return
   @vines.extend(index, step.nodes, if @is_full() { :resting } else { step.tip })
 }
 
 fn Garden.open_leaves(edit self, index: Size) {
+  require index < @vines.stems.size
+  claim identical(self, Garden { ..old self, vines: @vines, settles_at: @settles_at })
+  claim differ_only_at(old @vines.stems, @vines.stems, index)
+  claim keeps_growth((old @vines.stems)[index], @vines.stems[index])
+  claim has_same_course((old @vines.stems)[index], @vines.stems[index])
+  claim node_count(@vines.stems) == node_count(old @vines.stems)
+
   stem = @vines.stems[index]
   waiting = stem.nodes.size - stem.leafed
   if waiting <= (if stem.tip.is_moving() { bare_nodes } else { 0 }) { return }
@@ -128,7 +221,11 @@ fn Garden.open_leaves(edit self, index: Size) {
 }
 
 fn Garden.ripen(edit self) {
+  claim has_only_grown(old self, self) and keeps_every_course(old self, self)
+
   for index in 0..@vines.stems.size {
+    invariant has_only_grown(old self, self) and keeps_every_course(old self, self)
+
     place = Place { stem: index, node: @ripened }
     if not is_joint(place.node) or not @vines.has(place) { continue }
     bunch = cones.form(@vines.stems, place, @sun, @leaf_size, @clock) else continue
@@ -140,5 +237,8 @@ fn Garden.ripen(edit self) {
 }
 
 pub fn Garden.finish_growing(edit self) {
+  claim has_only_grown(old self, self)
+  claim every stem in @vines.stems { not stem.tip.is_moving() }
+
   while @is_growing() { @tick() }
 }

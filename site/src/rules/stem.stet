@@ -72,6 +72,30 @@ pub fn can_grow_from(last: Node?, tip: Tip) -> Bool {
   if tip is :winding { last?.grip is not none } else { tip is :resting or last is not none }
 }
 
+// Whether a stem still has all the nodes that it had, where they lay and holding what they held,
+// with any cones and any leaves that had opened.
+pub spec fn keeps_growth(was: Stem, now: Stem) -> Bool {
+  now.parent == was.parent
+    and now.leafed >= was.leafed
+    and now.nodes.size >= was.nodes.size
+    and every i, node in was.nodes {
+      lies_as(now.nodes[i], node)
+        and (i >= was.leafed or identical(now.nodes[i].leaves, node.leaves))
+        and (node.bunch is none or identical(now.nodes[i].bunch, node.bunch))
+    }
+}
+
+pub spec fn lies_as(node: Node, other: Node) -> Bool {
+  identical(node.at, other.at) and node.grip == other.grip
+}
+
+// Whether two stems differ in nothing but their leaves and cones.
+pub spec fn has_same_course(was: Stem, now: Stem) -> Bool {
+  identical(now, Stem { ..was, nodes: now.nodes, leafed: now.leafed })
+    and now.nodes.size == was.nodes.size
+    and every i, node in was.nodes { lies_as(now.nodes[i], node) }
+}
+
 // The way that the stem points at a node.
 pub fn Stem.heading_at(self, node: Int) -> F64 {
   if @nodes.size < 2 { return up }

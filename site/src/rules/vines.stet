@@ -41,7 +41,7 @@ pub fn Vines.add(edit self, take stem: Stem) {
   @stems.push(stem)
 }
 
-spec fn differ_only_at(before: [Stem], after: [Stem], index: Int) -> Bool {
+pub spec fn differ_only_at(before: [Stem], after: [Stem], index: Int) -> Bool {
   after.size == before.size
     and every other in 0..before.size { other == index or identical(after[other], before[other]) }
 }
