@@ -5,9 +5,35 @@ import ./point { Point }
 import ./stem { Node, Place, Stem, is_joint }
 import ./sweep { Sweep }
 import ./tips
-import ./vines { Vines }
+import ./vines { Vines, root_of }
+import ./wire { Wire }
 
 pub type Job = snip(Place) | pull_up(root: Place) | take_down(wire: Size)
+
+// Whether no stem is drawn through a point that's nearer to `at` than this.
+spec fn has_no_stem_within(vines: Vines, at: Point, distance: F64) -> Bool {
+  every stem in vines.stems {
+    every point in stem.points() { not (point.distance(at) < distance) }
+  }
+}
+
+spec fn is_nearest(vines: Vines, place: Place, at: Point, within: F64) -> Bool {
+  vines.is_drawn(place)
+    and vines.point(place).distance(at) < within
+    and has_no_stem_within(vines, at, vines.point(place).distance(at))
+}
+
+spec fn has_no_wire_within(wires: [Wire], at: Point, distance: F64) -> Bool {
+  every wire in wires {
+    every bead in wire.beads { not (bead.distance(at) < distance) }
+  }
+}
+
+spec fn is_nearest_wire(wires: [Wire], wire: Int, at: Point, within: F64) -> Bool {
+  0 <= wire < wires.size and any bead in wires[wire].beads {
+    bead.distance(at) < within and has_no_wire_within(wires, at, bead.distance(at))
+  }
+}
 
 // The place on a stem, as it's drawn, that's nearest a point.
 fn nearest_place(vines: Vines, at: Point, within: F64) -> Place? {
@@ -44,19 +70,63 @@ fn nearest_place(vines: Vines, at: Point, within: F64) -> Place? {
 }
 
 fn nearest_wire(garden: Garden, at: Point, within: F64) -> Size? {
+  claim if result is some(wire) {
+    is_nearest_wire(garden.wires, wire, at, within)
+  } else {
+    has_no_wire_within(garden.wires, at, within)
+  }
+
   var nearest: Size? = none, least = within
   for index, wire in garden.wires {
-    for bead in wire.beads {
-      if bead.distance(at) >= least { continue }
-      least = bead.distance(at)
-      nearest = index
+    invariant if nearest is some(found) {
+      found < garden.wires.size
+        and least < within
+        and any bead in garden.wires[found].beads { identical(least, bead.distance(at)) }
+    } else {
+      identical(least, within)
+    }
+
+    invariant has_no_wire_within(garden.wires[..index], at, least)
+
+    for number, bead in wire.beads {
+      invariant if nearest is some(found) {
+        found < garden.wires.size
+          and least < within
+          and any other in garden.wires[found].beads { identical(least, other.distance(at)) }
+      } else {
+        identical(least, within)
+      }
+
+      invariant has_no_wire_within(garden.wires[..index], at, least)
+      invariant every done in 0..number { not (wire.beads[done].distance(at) < least) }
+
+      if bead.distance(at) < least {
+        least = bead.distance(at)
+        nearest = index
+      }
     }
   }
 
   nearest
 }
 
+// A cut is at the nearest point. If that's the first of a shoot that's all feeler, it's at the
+// foot.
+spec fn is_aimed(vines: Vines, cut: Place, at: Point, within: F64) -> Bool {
+  is_all_feeler = vines.stems.get(cut.stem)?.nodes.size == 1
+  if is_all_feeler and cut.node == 1 { return false }
+  is_nearest(vines, cut, at, within)
+    or (is_all_feeler and cut.node == 0 and is_nearest(vines, Place { ..cut, node: 1 }, at, within))
+}
+
 pub fn snip_at(garden: Garden, at: Point, within: F64) -> Job? {
+  spec vines = garden.vines
+  claim if result is some(job) {
+    job is :snip(cut) and vines.is_drawn(cut) and is_aimed(vines, cut, at, within)
+  } else {
+    has_no_stem_within(vines, at, within)
+  }
+
   cut = try nearest_place(garden.vines, at, within)
 
   // A shoot that's all feeler, if cut at its foot, goes whole. A lone node couldn't be seen.
@@ -66,9 +136,30 @@ pub fn snip_at(garden: Garden, at: Point, within: F64) -> Job? {
 
 // A wire comes before a vine, or one that's overgrown could never be picked.
 pub fn removal_at(garden: Garden, at: Point, within: F64) -> Job? {
+  spec vines = garden.vines
+  claim match result {
+    some(:take_down(wire)) => is_nearest_wire(garden.wires, wire, at, within)
+    some(:pull_up(root)) => has_no_wire_within(garden.wires, at, within)
+      and vines.is_drawn(root)
+      and root.node == 0
+      and vines.stems[root.stem].parent is none
+      and any place: Place {
+        is_nearest(vines, place, at, within) and root_of(vines.stems, place.stem) == root.stem
+      }
+    some(:snip(_)) => false
+    none => has_no_wire_within(garden.wires, at, within) and has_no_stem_within(vines, at, within)
+  }
+
   if nearest_wire(garden, at, within) is some(wire) { return :take_down(wire) }
   var place = try nearest_place(garden.vines, at, within)
-  while garden.vines.stems[place.stem].parent is some(parent) { place = parent }
+  spec picked = place
+  while garden.vines.stems[place.stem].parent is some(parent) {
+    invariant vines.is_drawn(place)
+      and root_of(vines.stems, place.stem) == root_of(vines.stems, picked.stem)
+
+    place = parent
+  }
+
   :pull_up(Place { stem: place.stem, node: 0 })
 }
 
@@ -131,9 +222,19 @@ fn snip(edit vines: Vines, cut: Place) {
   vines.add(side_shoot(vines, bud, 1.0))
 }
 
+spec fn is_unused_joint(vines: Vines, place: Place) -> Bool {
+  is_joint(place.node) and every stem in vines.stems { stem.parent != place }
+}
+
 // The nearest joint below a cut that has never had side shoots.
 pub fn bud_below(vines: Vines, cut: Place) -> Place? {
-  claim if result is some(bud) { bud.stem == cut.stem and bud.node < cut.node }
+  claim if result is some(bud) {
+    bud.stem == cut.stem and bud.node < cut.node and is_unused_joint(vines, bud)
+  }
+
+  claim every node in 0..cut.node {
+    if is_unused_joint(vines, Place { ..cut, node }) { result is some(bud) and node <= bud.node }
+  }
 
   for node in reverse 0..cut.node {
     bud = Place { stem: cut.stem, node }

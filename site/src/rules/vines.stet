@@ -114,6 +114,15 @@ pub fn Vines.shed_leaves(edit self) {
   })
 }
 
+// The first stem of the plant that a stem is part of.
+pub spec fn root_of(stems: [Stem], stem: Int) -> Int {
+  decreases stem
+
+  if not 0 <= stem < stems.size { return stem }
+  parent = stems[stem].parent else return stem
+  if parent.stem < stem { root_of(stems, parent.stem) } else { stem }
+}
+
 // A point is beyond a cut if the way from it down to the root leads through the cut.
 spec fn is_beyond(stems: [Stem], stem: Int, node: Int, cut: Place) -> Bool {
   decreases stem
