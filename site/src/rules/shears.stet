@@ -5,10 +5,39 @@ import ./point { Point }
 import ./stem { Node, Place, Stem, is_joint }
 import ./sweep { Sweep }
 import ./tips
-import ./vines { Vines, root_of }
+import ./vines { Vines, foot_bears_its_plant, is_beyond, root_of }
 import ./wire { Wire }
 
 pub type Job = snip(Place) | pull_up(root: Place) | take_down(wire: Size)
+
+// Whether a job's place is on these vines. Only a whole plant can be pulled up.
+fn Job.fits(self, vines: Vines) -> Bool {
+  match self {
+    :snip(cut) => vines.is_drawn(cut)
+    :pull_up(root) =>
+      vines.is_drawn(root) and root.node == 0 and vines.stems[root.stem].parent is none
+    :take_down(_) => true
+  }
+}
+
+// Whether a job should take a point of a stem.
+spec fn Job.takes(self, stems: [Stem], stem: Int, node: Int) -> Bool {
+  match self {
+    :snip(cut) => is_beyond(stems, stem, node, cut)
+    :pull_up(root) => root_of(stems, stem) == root.stem
+    :take_down(wire) => hangs_on(stems, stem, node, wire)
+  }
+}
+
+// A point hangs on a wire if the way from it down to the root has a node that holds that wire.
+spec fn hangs_on(stems: [Stem], stem: Int, node: Int, wire: Size) -> Bool {
+  decreases stem
+
+  if not 0 <= stem < stems.size { return false }
+  if any i, below in stems[stem].nodes { i <= node and below.grip?.wire == wire } { return true }
+  parent = stems[stem].parent else return false
+  parent.stem < stem and hangs_on(stems, parent.stem, parent.node, wire)
+}
 
 // Whether no stem is drawn through a point that's nearer to `at` than this.
 spec fn has_no_stem_within(vines: Vines, at: Point, distance: F64) -> Bool {
@@ -122,7 +151,7 @@ spec fn is_aimed(vines: Vines, cut: Place, at: Point, within: F64) -> Bool {
 pub fn snip_at(garden: Garden, at: Point, within: F64) -> Job? {
   spec vines = garden.vines
   claim if result is some(job) {
-    job is :snip(cut) and vines.is_drawn(cut) and is_aimed(vines, cut, at, within)
+    job.fits(vines) and job is :snip(cut) and is_aimed(vines, cut, at, within)
   } else {
     has_no_stem_within(vines, at, within)
   }
@@ -137,15 +166,12 @@ pub fn snip_at(garden: Garden, at: Point, within: F64) -> Job? {
 // A wire comes before a vine, or one that's overgrown could never be picked.
 pub fn removal_at(garden: Garden, at: Point, within: F64) -> Job? {
   spec vines = garden.vines
+  claim if result is some(job) { job.fits(vines) }
   claim match result {
     some(:take_down(wire)) => is_nearest_wire(garden.wires, wire, at, within)
-    some(:pull_up(root)) => has_no_wire_within(garden.wires, at, within)
-      and vines.is_drawn(root)
-      and root.node == 0
-      and vines.stems[root.stem].parent is none
-      and any place: Place {
-        is_nearest(vines, place, at, within) and root_of(vines.stems, place.stem) == root.stem
-      }
+    some(:pull_up(root)) => has_no_wire_within(garden.wires, at, within) and any place: Place {
+      is_nearest(vines, place, at, within) and root_of(vines.stems, place.stem) == root.stem
+    }
     some(:snip(_)) => false
     none => has_no_wire_within(garden.wires, at, within) and has_no_stem_within(vines, at, within)
   }
@@ -163,13 +189,45 @@ pub fn removal_at(garden: Garden, at: Point, within: F64) -> Job? {
   :pull_up(Place { stem: place.stem, node: 0 })
 }
 
+spec fn first_hold(stem: Stem, wire: Size) -> Int? {
+  stem.nodes.find_where(it => it.grip?.wire == wire)
+}
+
+spec fn lists_first_holds(vines: Vines, wire: Size, cuts: [Place], size: Int) -> Bool {
+  size <= vines.stems.size
+    and (every cut in cuts {
+      cut.stem < size and first_hold(vines.stems[cut.stem], wire) == cut.node
+    })
+    and every index in 0..size {
+      first_hold(vines.stems[index], wire) is none or any cut in cuts { cut.stem == index }
+    }
+}
+
+proof fn hangs_beyond_a_cut(vines: Vines, wire: Size, cuts: [Place], stem: Int, node: Int) {
+  decreases stem
+  require lists_first_holds(vines, wire, cuts, vines.stems.size) and 0 <= stem < vines.stems.size
+  claim hangs_on(vines.stems, stem, node, wire)
+    == any cut in cuts { is_beyond(vines.stems, stem, node, cut) }
+
+  if vines.stems[stem].parent is some(parent) {
+    hangs_beyond_a_cut(vines, wire, cuts, parent.stem, parent.node)
+  }
+}
+
 // Where the job cuts. To free a wire, each stem is cut where it first took hold of it.
 fn Job.cuts(self, vines: Vines) -> List<Place> {
+  claim match self {
+    :snip(place) | :pull_up(place) => result == [place]
+    :take_down(wire) => lists_first_holds(vines, wire, result, vines.stems.size)
+  }
+
   match self {
     :snip(place) | :pull_up(place) => [place]
     :take_down(wire) => {
       var cuts = List<Place>()
       for index, stem in vines.stems {
+        invariant lists_first_holds(vines, wire, cuts, index)
+
         node = stem.nodes.find_where(it => it.grip?.wire == wire) else continue
         cuts.push(Place { stem: index, node })
       }
@@ -181,9 +239,36 @@ fn Job.cuts(self, vines: Vines) -> List<Place> {
 
 // How many of each stem's points the job would leave.
 pub fn Job.kept(self, vines: Vines) -> List<Size> {
+  require @fits(vines)
+  claim result.size == vines.stems.size
+  claim every index, stem in vines.stems {
+    result[index] <= stem.point_count() and every node in 0..stem.point_count() {
+      (node >= result[index]) == @takes(vines.stems, index, node)
+    }
+  }
+
   var kept = vines.stems.map(stem => stem.point_count())
-  for cut in @cuts(vines) {
+  cuts = @cuts(vines)
+  for done, cut in cuts {
+    invariant kept.size == vines.stems.size
+    invariant every index, stem in vines.stems {
+      kept[index] <= stem.point_count() and every node in 0..stem.point_count() {
+        (node >= kept[index])
+          == any earlier in cuts[..done] { is_beyond(vines.stems, index, node, earlier) }
+      }
+    }
+
     for index, size in vines.kept_by(cut) { kept[index] = min(kept[index], size) }
+  }
+
+  prove every index, stem in vines.stems {
+    every node in 0..stem.point_count() {
+      @takes(vines.stems, index, node)
+        == any cut in cuts { is_beyond(vines.stems, index, node, cut) }
+    }
+  } by {
+    if self is :take_down(wire) { hangs_beyond_a_cut(vines, wire, cuts, index, node) }
+    if self is :pull_up(root) { foot_bears_its_plant(vines, index, node, root) }
   }
 
   kept

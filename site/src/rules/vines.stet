@@ -124,7 +124,7 @@ pub spec fn root_of(stems: [Stem], stem: Int) -> Int {
 }
 
 // A point is beyond a cut if the way from it down to the root leads through the cut.
-spec fn is_beyond(stems: [Stem], stem: Int, node: Int, cut: Place) -> Bool {
+pub spec fn is_beyond(stems: [Stem], stem: Int, node: Int, cut: Place) -> Bool {
   decreases stem
   claim if result { stem >= cut.stem }
 
@@ -132,6 +132,13 @@ spec fn is_beyond(stems: [Stem], stem: Int, node: Int, cut: Place) -> Bool {
   if not 0 <= stem < stems.size { return false }
   parent = stems[stem].parent else return false
   parent.stem < stem and is_beyond(stems, parent.stem, parent.node, cut)
+}
+
+// A cut at a plant's foot takes all of that plant, and nothing of any other.
+pub proof fn foot_bears_its_plant(vines: Vines, stem: Int, node: Int, foot: Place) {
+  require 0 <= stem < vines.stems.size and node >= 0
+  require foot.stem < vines.stems.size and foot.node == 0 and vines.stems[foot.stem].parent is none
+  claim is_beyond(vines.stems, stem, node, foot) == (root_of(vines.stems, stem) == foot.stem)
 }
 
 // How many points each stem would keep after a cut just below `cut`.
