@@ -247,6 +247,8 @@ pub fn Job.kept(self, vines: Vines) -> List<Size> {
     }
   }
 
+  claim if self is :snip(cut) | :pull_up(cut) { result == vines.kept_by(cut) }
+
   var kept = vines.stems.map(stem => stem.point_count())
   cuts = @cuts(vines)
   for done, cut in cuts {
@@ -274,7 +276,70 @@ pub fn Job.kept(self, vines: Vines) -> List<Size> {
   kept
 }
 
+// Whether `now` is a stem cut back to `size` points. A stump that has lost its wire searches again.
+spec fn Job.leaves(self, was: Stem, size: Size, now: Stem) -> Bool {
+  stump = was.cut_to(size)
+  if self is :take_down(_) and 0 < size < was.point_count() {
+    identical(now, Stem { ..stump, tip: now.tip })
+      and now.tip is :searching(search)
+      and search.sweep.leaving is none
+  } else {
+    identical(now, stump)
+  }
+}
+
+// Whether these are two bare shoots that sweep from a bud, or if there's no bud, nothing.
+spec fn are_side_shoots(shoots: [Stem], vines: Vines, woken: Place?) -> Bool {
+  bud = woken else return shoots.is_empty()
+  vines.is_drawn(bud) and shoots.size == 2 and every shoot in shoots {
+    shoot.parent == bud
+      and shoot.tip is :searching(_)
+      and shoot.nodes is [foot]
+      and identical(foot, Node { at: vines.point(bud) })
+  }
+}
+
+spec fn is_let_go(vines: Vines, wire: Size) -> Bool {
+  every stem in vines.stems {
+    every node in stem.nodes { node.grip?.wire != wire }
+  }
+}
+
 pub fn Job.carry_out(self, edit garden: Garden) {
+  require @fits(garden.vines)
+  spec was = old garden.vines
+
+  // Each stem is left with just the points that the preview spared.
+  claim garden.vines.stems.size >= was.stems.size
+  claim every index, size in @kept(was) {
+    @leaves(was.stems[index], size, garden.vines.stems[index])
+  }
+
+  // Only a snip adds anything.
+  claim if self is :snip(cut) {
+    are_side_shoots(garden.vines.stems[was.stems.size..], was, bud_below(was, cut))
+  } else {
+    garden.vines.stems.size == was.stems.size
+  }
+
+  claim garden.wires.size == old garden.wires.size
+  claim every index, wire in garden.wires {
+    if self is :take_down(gone) and gone == index {
+      wire.beads.is_empty()
+    } else {
+      identical(wire, (old garden.wires)[index])
+    }
+  }
+
+  // No vine is left holding a wire that's gone, and shears never reach a second plant.
+  claim if self is :take_down(wire) { is_let_go(garden.vines, wire) }
+  claim if self is :snip(place) | :pull_up(place) {
+    every index, stem in was.stems {
+      root_of(was.stems, index) == root_of(was.stems, place.stem)
+        or identical(garden.vines.stems[index], stem)
+    }
+  }
+
   match self {
     :snip(cut) => snip(edit garden.vines, cut)
     :pull_up(root) => garden.vines.prune(root)
@@ -299,6 +364,8 @@ fn snip(edit vines: Vines, cut: Place) {
 
   claim vines.stems.size
     == (old vines).stems.size + (if bud_below(old vines, cut) is none { 0 } else { 2 })
+
+  claim are_side_shoots(vines.stems[(old vines).stems.size..], old vines, bud_below(old vines, cut))
 
   woken = bud_below(vines, cut)
   vines.prune(cut)
@@ -346,12 +413,39 @@ fn side_shoot(vines: Vines, bud: Place, side: F64) -> Stem {
 
 // The stems that held the wire go back to searching from where they found it.
 fn take_down(edit garden: Garden, wire: Size) {
-  for cut in Job.take_down(wire).cuts(garden.vines) {
-    if not garden.vines.has(cut) { continue }
-    garden.vines.prune(cut)
-    if cut.node == 0 { continue }
-    heading = garden.vines.stems[cut.stem].heading_at(cut.node - 1)
-    garden.vines.extend(cut.stem, [], tips.search(Sweep { heading, swing: 0.0 }, 0))
+  spec was = old garden.vines
+  claim garden.vines.stems.size == was.stems.size
+  claim every index, size in Job.take_down(wire).kept(was) {
+    Job.take_down(wire).leaves(was.stems[index], size, garden.vines.stems[index])
+  }
+
+  claim is_let_go(garden.vines, wire)
+  claim garden.wires.size == old garden.wires.size
+  claim every index, strung in garden.wires {
+    if index == wire {
+      strung.beads.is_empty()
+    } else {
+      identical(strung, (old garden.wires)[index])
+    }
+  }
+
+  sizes = garden.vines.stems.map(stem => stem.point_count())
+  kept = Job.take_down(wire).kept(garden.vines)
+  garden.vines.cut_to(kept)
+  for index, size in kept {
+    invariant identical(garden.wires, old garden.wires) and garden.vines.stems.size == kept.size
+    invariant is_let_go(garden.vines, wire)
+    invariant every done in 0..index {
+      Job.take_down(wire).leaves(was.stems[done], kept[done], garden.vines.stems[done])
+    }
+
+    invariant every later in index..kept.size {
+      identical(garden.vines.stems[later], was.stems[later].cut_to(kept[later]))
+    }
+
+    if not 0 < size < sizes[index] { continue }
+    heading = garden.vines.stems[index].heading_at(size - 1)
+    garden.vines.extend(index, [], tips.search(Sweep { heading, swing: 0.0 }, 0))
   }
 
   // An empty wire stays in the list, so that the others keep their numbers.

@@ -128,6 +128,12 @@ pub fn Stem.cut_to(self, size: Size) -> Stem {
     identical(result.nodes[node], Node { at: result.nodes[node].at })
   }
 
+  claim if size >= @point_count() {
+    identical(result, self)
+  } else {
+    result.nodes.size == size and result.tip is :resting and result.parent == @parent
+  }
+
   if size >= @point_count() { return self }
   nodes = @nodes + @feeler().map(at => Node { at })
   Stem { ..self, nodes: nodes[..size], tip: :resting, leafed: min(@leafed, size) }

@@ -126,7 +126,9 @@ pub spec fn root_of(stems: [Stem], stem: Int) -> Int {
 // A point is beyond a cut if the way from it down to the root leads through the cut.
 pub spec fn is_beyond(stems: [Stem], stem: Int, node: Int, cut: Place) -> Bool {
   decreases stem
-  claim if result { stem >= cut.stem }
+  claim if result {
+    stem >= cut.stem and root_of(stems, stem) == root_of(stems, cut.stem)
+  }
 
   if stem == cut.stem { return node >= cut.node }
   if not 0 <= stem < stems.size { return false }
@@ -202,6 +204,29 @@ pub fn Vines.prune(edit self, cut: Place) {
     }
   }
 
-  kept = @kept_by(cut)
+  claim every index, size in (old self).kept_by(cut) {
+    identical(@stems[index], (old @stems)[index].cut_to(size))
+  }
+
+  @cut_to(@kept_by(cut))
+}
+
+// Leaves each stem with so many points. A side shoot can only stay if its bud does.
+pub fn Vines.cut_to(edit self, kept: [Size]) {
+  require kept.size == @stems.size
+  proved require every index, stem in @stems {
+    if stem.parent is some(bud) and kept[index] > 0 and not stem.nodes.is_empty() {
+      bud.node < kept[bud.stem]
+    }
+  }
+
+  claim @stems.size == kept.size
+  claim every index, was in old @stems { identical(@stems[index], was.cut_to(kept[index])) }
+  claim every index, stem in @stems {
+    every i, node in stem.nodes {
+      i < kept[index] and node.grip == (old @stems)[index].nodes.get(i)?.grip
+    }
+  }
+
   @stems = List.filled_by(@stems.size, index => @stems[index].cut_to(kept[index]))
 }
