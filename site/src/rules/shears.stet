@@ -283,6 +283,8 @@ spec fn Job.leaves(self, was: Stem, size: Size, now: Stem) -> Bool {
     identical(now, Stem { ..stump, tip: now.tip })
       and now.tip is :searching(search)
       and search.sweep.leaving is none
+  } else if self is :take_down(_) and size == 0 {
+    identical(now, Stem { ..stump, parent: now.parent })
   } else {
     identical(now, stump)
   }
@@ -297,6 +299,11 @@ spec fn are_side_shoots(shoots: [Stem], vines: Vines, woken: Place?) -> Bool {
       and shoot.nodes is [foot]
       and identical(foot, Node { at: vines.point(bud) })
   }
+}
+
+spec fn marks_standing_buds(was: Vines, now: Vines) -> Bool {
+  now.stems.size == was.stems.size
+    and every index, stem in was.stems { now.stems[index].parent == now.standing(stem.parent) }
 }
 
 spec fn is_let_go(vines: Vines, wire: Size) -> Bool {
@@ -330,6 +337,9 @@ pub fn Job.carry_out(self, edit garden: Garden) {
       identical(wire, (old garden.wires)[index])
     }
   }
+
+  // Stumps will regrow, so a bud that's lost is forgotten, and any other stays used.
+  claim if self is :take_down(_) { marks_standing_buds(was, garden.vines) }
 
   // No vine is left holding a wire that's gone, and shears never reach a second plant.
   claim if self is :take_down(wire) { is_let_go(garden.vines, wire) }
@@ -419,7 +429,7 @@ fn take_down(edit garden: Garden, wire: Size) {
     Job.take_down(wire).leaves(was.stems[index], size, garden.vines.stems[index])
   }
 
-  claim is_let_go(garden.vines, wire)
+  claim is_let_go(garden.vines, wire) and marks_standing_buds(was, garden.vines)
   claim garden.wires.size == old garden.wires.size
   claim every index, strung in garden.wires {
     if index == wire {
@@ -435,6 +445,7 @@ fn take_down(edit garden: Garden, wire: Size) {
   for index, size in kept {
     invariant identical(garden.wires, old garden.wires) and garden.vines.stems.size == kept.size
     invariant is_let_go(garden.vines, wire)
+    invariant every i, stem in was.stems { garden.vines.stems[i].parent == stem.parent }
     invariant every done in 0..index {
       Job.take_down(wire).leaves(was.stems[done], kept[done], garden.vines.stems[done])
     }
@@ -447,6 +458,8 @@ fn take_down(edit garden: Garden, wire: Size) {
     heading = garden.vines.stems[index].heading_at(size - 1)
     garden.vines.extend(index, [], tips.search(Sweep { heading, swing: 0.0 }, 0))
   }
+
+  garden.vines.forget_lost_buds()
 
   // An empty wire stays in the list, so that the others keep their numbers.
   garden.wires[wire].beads.clear()

@@ -66,6 +66,26 @@ test "a vine whose wire is taken down will climb a new one" {
   )
 }
 
+test "a joint that grows in place of a lost one has buds of its own" {
+  var garden = one_vine()
+  cut = Place { stem: 0, node: 46 }
+  work(edit garden, :snip(cut))
+  work(edit garden, :take_down(0))
+  garden.add_wire([Point(400.0, 600.0), Point(400.0, 250.0)])
+  garden.finish_growing()
+  work(edit garden, :snip(cut))
+  expect garden.vines.stems[3..].map(stem => stem.parent?.node) == [39, 39]
+}
+
+test "a joint that outlives its wire and its side shoots stays used" {
+  var garden = one_vine()
+  work(edit garden, :snip(Place { stem: 0, node: 25 }))
+  for stem in [1, 2] { work(edit garden, :snip(Place { stem, node: 0 })) }
+  garden.add_wire([Point(300.0, 600.0), Point(300.0, 250.0)])
+  work(edit garden, :take_down(2))
+  expect bud_below(garden.vines, Place { stem: 0, node: 24 })?.node == 9
+}
+
 test "any job, at any moment, takes just what it said it would" (jobs: List<(Bool, u8, u8, u8)>) {
   var garden = one_vine()
   for (is_snip, across, along, ticks) in jobs {
@@ -76,7 +96,12 @@ test "any job, at any moment, takes just what it said it would" (jobs: List<(Boo
     job.carry_out(edit garden)
     for index, size in job.kept(before) {
       (was, now) = (before.stems[index], garden.vines.stems[index])
-      if size == was.points().size {
+      if job is :take_down(_)
+          and was.nodes.is_empty()
+          and was.parent is some(bud)
+          and not garden.vines.has(bud) {
+        expect now == Stem { ..was, parent: none }
+      } else if size == was.points().size {
         expect now == was
       } else {
         expect now.nodes == (was.nodes + was.feeler().map(soft => Node { at: soft }))[..size]

@@ -230,3 +230,21 @@ pub fn Vines.cut_to(edit self, kept: [Size]) {
 
   @stems = List.filled_by(@stems.size, index => @stems[index].cut_to(kept[index]))
 }
+
+// A shoot that's gone still marks its bud as used. Once the bud has gone too, it mustn't mark a
+// joint that grows in the same place.
+pub fn Vines.forget_lost_buds(edit self) {
+  claim @stems.size == old @stems.size
+  claim every index, was in old @stems {
+    identical(@stems[index], Stem { ..was, parent: (old self).standing(was.parent) })
+  }
+
+  @stems = @stems.map(stem => Stem { ..stem, parent: @standing(stem.parent) })
+}
+
+// The same place, if it still has a node.
+pub fn Vines.standing(self, place: Place?) -> Place? {
+  claim result == if place is some(it) and @has(it) { place } else { none }
+
+  if @has(try place) { place } else { none }
+}
