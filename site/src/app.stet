@@ -6,7 +6,14 @@ import ./bars { StatusBar, Toolbar }
 import ./commands
 import ./help { Help }
 import ./panel { Panel }
+import ./rules/garden { Garden }
+import ./rules/shears { Job }
+import ./rules/vines { Vines }
 import ./sheet { Sheet }
+
+// No handler can cut or lengthen a stem except through the functions whose claims state the rules.
+claim never uses Vines.cut_to except [Job.carry_out]
+claim never uses Vines.extend except [Garden.tick, Garden.add_wire, Job.carry_out]
 
 view Page() {
   var listener = shortcuts.Listener()
