@@ -27,6 +27,38 @@ test "strands that cross to the left are drawn over the wire, and those that cro
   expect (over, under) == (8, 7)
 }
 
+test "whichever way a wire runs, each turn of its vine is painted over it and then under it" (
+  degrees: u16,
+  is_reversed: Bool,
+) {
+  (middle, along) = (Point(600.0, 400.0), toward(F64(degrees).to_radians()))
+  wire: List<Point> = [middle, middle + along * 250.0]
+  var garden = Garden {}
+  garden.add_wire(if is_reversed { wire.reversed() } else { wire })
+  garden.plant([middle - along * 40.0, middle - along * 7.0], vigor: 0)
+  while garden.vines.stems[0].tip is :searching(_) | :winding { garden.tick() }
+
+  // This goes by the marks alone: how far along the wire each crossing is, and which way it goes.
+  var crossings = List<(F64, Bool)>(), is_over_wire = false
+  for mark in whole(garden) {
+    is_over_wire = is_over_wire or mark is :strand(strand) and strand.ink == :twine
+    for line in bines([mark]) {
+      for i in 1..line.size {
+        was_right = (line[i - 1] - middle).dot(along.turned_right()) > 0.0
+        is_right = (line[i] - middle).dot(along.turned_right()) > 0.0
+        distance = (line[i] - middle).dot(along)
+        if was_right == is_right or distance < 2.0 { continue }
+        expect is_over_wire == was_right
+        crossings.push((distance, is_over_wire))
+      }
+    }
+  }
+
+  crossings.sort_by(it => it.0)
+  expect crossings.size == 12
+  for i in 1..crossings.size { expect crossings[i].1 != crossings[i - 1].1 }
+}
+
 test "every leaf and every cone is drawn once" {
   garden = one_vine()
   nodes = garden.vines.stems[0].nodes

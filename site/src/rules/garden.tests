@@ -1,3 +1,5 @@
+import ./shears
+
 fn upright(x: F64) -> List<Point> { [Point(x, 600.0), Point(x, 250.0)] }
 
 fn shoot_at(x: F64) -> List<Point> { [Point(x, 700.0), Point(x, 665.0)] }
@@ -191,4 +193,85 @@ test "a feeler can't skip a wire while its stem is lengthening either" {
 test "a shoot reaches a wire that's well above it" {
   garden = grown([[Point(200.0, 350.0), Point(600.0, 350.0)]], [shoot_at(400.0)])
   expect wires_held(garden.vines.stems[0]) == [0]
+}
+
+test "before it dozes, a tip swings right out to both sides from where its stem ends" {
+  stretch = each(0, 6, 22, 90)
+  swing = tau * F64(each(0..8)) / 8.0
+  var garden = Garden {}
+  tip = tips.search(Sweep { heading: point.up, swing }, stretch)
+  garden.vines.add(Stem { nodes: [Node { at: Point(600.0, 700.0) }], tip })
+
+  var leans = List<F64>()
+  while garden.vines.stems[0].tip is :searching(search) {
+    if search.stretch == 0 and search.sweep.feeler_size() == 18 { leans.push(search.sweep.lean()) }
+    garden.tick()
+  }
+
+  expect leans.any(lean => lean < -0.99) and leans.any(lean => lean > 0.99)
+}
+
+type Chore =
+  | string(Spot, Spot, Spot)
+  | plant(Spot, Spot)
+  | snip(Spot)
+  | remove(Spot)
+  | move_sun(Sun)
+  | resize_leaves(LeafSize)
+  | wait(u8)
+  | finish
+
+type Chores = List<Chore> where it.size <= 12
+
+fn Chore.do(self, edit garden: Garden) {
+  match self {
+    :string(a, b, c) => garden.add_wire(path.tidied([at(a), at(b), at(c)]))
+    :plant(a, b) => garden.plant([at(a), at(b)], vigor: 120)
+    :snip(spot) => (shears.snip_at(garden, at(spot), 400.0) else return).carry_out(edit garden)
+    :remove(spot) => (shears.removal_at(garden, at(spot), 60.0) else return).carry_out(edit garden)
+    :move_sun(sun) => garden.move_sun(sun)
+    :resize_leaves(size) => garden.resize_leaves(size)
+    :wait(ticks) => for _ in 0..ticks { garden.tick() }
+    :finish => {
+      for _ in 0..10_000 {
+        if garden.is_growing() { garden.tick() }
+      }
+
+      expect not garden.is_growing()
+    }
+  }
+}
+
+test "whatever is done to a garden, its vines stay whole and on their wires, and it can be saved" (
+  chores: Chores,
+) {
+  set_time_limit(120s)
+  var garden = tangle(
+    [((40, 200), (40, 120), (90, 20)), ((130, 220), (130, 100), (60, 60))],
+    [((30, 255), (30, 230))],
+  )
+  for _ in 0..100 { garden.tick() }
+  for chore in chores + [:finish] {
+    chore.do(edit garden)
+    for stem in garden.vines.stems { check_stem(stem, garden) }
+    expect json.decode<Garden>(json.encode(garden)) == garden
+  }
+}
+
+fn check_stem(stem: Stem, garden: Garden) {
+  // The longest step is across the coil, where a wire doubles back.
+  points = stem.points()
+  for i in 1..points.size { expect points[i - 1].distance(points[i]) < 18.0 }
+  if stem.parent is some(bud) and points.first() is some(foot) {
+    expect foot == garden.vines.node(bud).at
+  }
+
+  for node in stem.nodes {
+    grip = node.grip else continue
+    expect garden.wires[grip.wire].beads[grip.bead].distance(node.at) <= 6.4
+  }
+
+  // No tip dozes against a wire that it should have taken.
+  :dozing(sweep) = stem.tip else return
+  expect wires_touched(Stem { ..stem, tip: tips.search(sweep, 0) }, garden.wires) == []
 }

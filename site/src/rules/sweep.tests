@@ -4,8 +4,8 @@ const root = Point(300.0, 300.0)
 
 fn upright(x: F64) -> Wire { Wire.along([Point(x, 400.0), Point(x, 100.0)]) }
 
-test "all that a feeler can touch is within its reach" (age: Age, heading: u8) {
-  feeler = Sweep { heading: F64(heading), swing: 0.0, age }.feeler(root)
+test "all that a feeler can touch is within its reach" (age: Age, heading: u8, swing: u8) {
+  feeler = Sweep { heading: F64(heading), swing: F64(swing), age }.feeler(root)
   expect feeler.all(point => point.distance(root) + touch_distance < reach)
 }
 
