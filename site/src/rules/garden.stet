@@ -91,7 +91,13 @@ spec fn keeps_every_course(was: Garden, now: Garden) -> Bool {
 
 // The cones form afresh, wherever the light now falls.
 pub fn Garden.move_sun(edit self, sun: Sun) {
+  claim identical(self, Garden { ..old self, vines: @vines, sun, ripened: 0 })
   claim keeps_every_course(old self, self)
+  claim every index, was in old @vines.stems {
+    @vines.stems[index].leafed == was.leafed and every i, node in was.nodes {
+      identical(@vines.stems[index].nodes[i], Node { ..node, bunch: none })
+    }
+  }
 
   @sun = sun
   @vines.pick_cones()
@@ -99,7 +105,11 @@ pub fn Garden.move_sun(edit self, sun: Sun) {
 }
 
 pub fn Garden.resize_leaves(edit self, size: LeafSize) {
+  claim identical(self, Garden { ..old self, vines: @vines, leaf_size: size })
   claim keeps_every_course(old self, self)
+  claim every stem in @vines.stems {
+    stem.leafed == 0 and every node in stem.nodes { node.leaves.is_empty() and node.bunch is none }
+  }
 
   @leaf_size = size
   @vines.pick_cones()

@@ -322,6 +322,13 @@ pub fn Job.carry_out(self, edit garden: Garden) {
     @leaves(was.stems[index], size, garden.vines.stems[index])
   }
 
+  claim identical(garden, Garden {
+    ..old garden,
+    vines: garden.vines,
+    wires: garden.wires,
+    ripened: 0,
+  })
+
   // Only a snip adds anything.
   claim if self is :snip(cut) {
     are_side_shoots(garden.vines.stems[was.stems.size..], was, bud_below(was, cut))
@@ -429,6 +436,7 @@ fn take_down(edit garden: Garden, wire: Size) {
     Job.take_down(wire).leaves(was.stems[index], size, garden.vines.stems[index])
   }
 
+  claim identical(garden, Garden { ..old garden, vines: garden.vines, wires: garden.wires })
   claim is_let_go(garden.vines, wire) and marks_standing_buds(was, garden.vines)
   claim garden.wires.size == old garden.wires.size
   claim every index, strung in garden.wires {

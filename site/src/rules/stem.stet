@@ -128,10 +128,16 @@ pub fn Stem.cut_to(self, size: Size) -> Stem {
     identical(result.nodes[node], Node { at: result.nodes[node].at })
   }
 
+  // Leaves that have opened don't open again, and what firms up has yet to have its turn.
   claim if size >= @point_count() {
     identical(result, self)
   } else {
-    result.nodes.size == size and result.tip is :resting and result.parent == @parent
+    result.nodes.size == size and identical(result, Stem {
+      ..self,
+      nodes: result.nodes,
+      tip: :resting,
+      leafed: min(@leafed, size),
+    })
   }
 
   if size >= @point_count() { return self }

@@ -28,7 +28,7 @@ pub spec fn is_due(stem: Stem, wires: [Wire], clock: Int, added: [Node], tip: Ti
         and sweeps_on(search, tip)
     }
     :winding if clock % ticks_per_grip == 0 => {
-      if end.grip is some(grip) { winds_on(grip, wires, added, tip) } else { is_idle }
+      if end.grip is some(grip) { winds_on(stem, grip, wires, added, tip) } else { is_idle }
     }
     :curling(left) if clock % ticks_per_curl == 0 => {
       holds_nothing(added) and (tip is :resting or tip is :curling(less) and less < left)
@@ -78,18 +78,19 @@ spec fn sweeps_on(search: Search, tip: Tip) -> Bool {
     and next.dozes_at == search.dozes_at
 }
 
-// A vine takes the next step round its wire. It lets go only at the wire's end, and if it then
-// sweeps again, that last grip is the one that it's leaving.
-spec fn winds_on(grip: Grip, wires: [Wire], added: [Node], tip: Tip) -> Bool {
+// A vine takes the next step round its wire. It lets go only at the wire's end, and if it has
+// the vigor to sweep again, that last grip is the one that it's leaving.
+spec fn winds_on(stem: Stem, grip: Grip, wires: [Wire], added: [Node], tip: Tip) -> Bool {
   if grip.wire < wires.size and 0 <= grip.bead + grip.way.step < wires[grip.wire].beads.size {
     tip is :winding
       and added is [node]
       and node.grip is some(next)
       and next.follows(grip)
       and is_in_place(node, wires)
+  } else if stem.nodes.size > stem.vigor {
+    added.is_empty() and tip is :curling(_)
   } else {
-    added.is_empty()
-      and (tip is :curling(_) or tip is :searching(next) and next.sweep.leaving == grip)
+    added.is_empty() and tip is :searching(next) and next.sweep.leaving == grip
   }
 }
 
