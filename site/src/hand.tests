@@ -134,6 +134,17 @@ test "Remove takes down a wire, or pulls up a vine" {
   expect color_at(tab, 400.0, 300.0) == bare_paper and color_at(tab, 800.0, 300.0) == twine
 }
 
+test "Remove shows what it will take before the tap" {
+  set_time_limit(120s)
+  tab = open_two_vines()
+  (left, right) = (across(tab, 400.0, 300.0), across(tab, 800.0, 300.0))
+  tab.click("Remove")
+  point_at(tab, 400.0, 420.0)
+  expect across(tab, 400.0, 300.0).has("#eeb08a") and across(tab, 800.0, 300.0) == right
+  point_at(tab, 800.0, 700.0)
+  expect across(tab, 400.0, 300.0) == left and across(tab, 800.0, 300.0) != right
+}
+
 test "on the canvas, a vine covers its wire once a turn, and is hidden by it in between" {
   set_time_limit(120s)
   tab = open_two_vines()

@@ -1,5 +1,7 @@
+import ../rules/frames { Frame }
 import ../rules/path
 import ../rules/shears
+import ../rules/stem { Place }
 
 fn one_vine() -> Garden {
   var garden = Garden {}
@@ -139,6 +141,43 @@ fn check_snip(edit garden: Garden, aim: Point) {
   parts = bines(after + going)
   expect bines(before).all(line => line.all(at => parts.any(part => passes_through(part, at))))
 
+  (had, has) = (leaves_and_cones(before), leaves_and_cones(after + going))
+  expect had.size == has.size and had.all(mark => has.has(mark))
+}
+
+fn wires_in(marks: [Mark]) -> List<List<Point>> {
+  marks.filter_map(mark => if mark is :strand(strand) and strand.ink == :twine {
+    strand.points
+  } else {
+    none
+  })
+}
+
+// The hop yard, in which a snipped vine has side shoots, and vines go on from wire to wire.
+fn snipped_yard() -> Garden {
+  var garden = Frame.hop_yard.planted()
+  for _ in 0..200 { garden.tick() }
+  Job.snip(Place { stem: 0, node: 55 }).carry_out(edit garden)
+  garden.finish_growing()
+  garden
+}
+
+test "Remove parts the picture into its preview and what stays" {
+  job = each(Job.take_down(each(0..10)), :pull_up(Place { stem: each(0..8), node: 0 }))
+  yard = snipped_yard()
+  (before, going) = (whole(yard), taken_by(job, yard))
+  var garden = copy yard
+  job.carry_out(edit garden)
+  after = whole(garden)
+
+  expect wires_in(going).size == (if job is :take_down(_) { 1 } else { 0 })
+  expect wires_in(after + going).size == 10
+  expect yard.wires.all(wire => wires_in(after + going).has(wire.beads))
+
+  // A stump that has lost its wire puts out a feeler, which is one step long.
+  sprouted = F64(garden.vines.stems.count(stem => stem.tip is :searching(_))) * path.spacing
+  expect bine_length(going) > 0.0
+  expect bine_length(after + going).is_near(bine_length(before) + sprouted, 1e-6)
   (had, has) = (leaves_and_cones(before), leaves_and_cones(after + going))
   expect had.size == has.size and had.all(mark => has.has(mark))
 }

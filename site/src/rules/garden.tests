@@ -160,6 +160,46 @@ test "cones form on the sunny side of a hedge, and all of them have light" {
     .all(bunch => cones.is_lit(garden.vines.stems, bunch, sun, garden.leaf_size))
 }
 
+test "vines that are planted after the first has ripened bear leaves and cones too" {
+  var garden = Garden { sun: 0 }
+  for x in [150.0, 375.0, 600.0, 825.0, 1050.0] {
+    garden.add_wire(upright(x))
+    garden.plant(shoot_at(x), vigor: 0)
+    garden.finish_growing()
+  }
+
+  for stem in garden.vines.stems {
+    expect stem.nodes.count(node => not node.leaves.is_empty()) >= 8
+    expect stem.nodes.any(node => node.bunch is not none)
+  }
+}
+
+test "a leaf casts its shade for three and a half of its lengths" {
+  (drop, is_lit) = each((50.0, false), (135.0, false), (145.0, true))
+  leaf = Leaf { first_angle: point.down, angle: point.down, stalk: 10.0, size: 40.0, born: 0 }
+  stem = Stem { nodes: [Node { at: Point(400.0, 300.0), leaves: [leaf] }], tip: :resting }
+  expect cones.is_lit([stem], Point(400.0, 300.0 + drop), 0, 40) == is_lit
+}
+
+test "leaves keep inside the label's rule, and a tip that finds nothing stays on the sheet" {
+  garden = grown([upright(40.0)], [shoot_at(40.0), [Point(600.0, 200.0), Point(600.0, 170.0)]])
+  blades = leaves.blades_near(garden.vines.stems, Point(0.0, 0.0), 9999.0)
+  expect blades.size >= 10 and blades.all(blade => blade.middle.margin() - blade.radius >= 24.0)
+  expect garden.vines.stems[1].points().all(it => it.margin() > 0.0)
+}
+
+test "a second vine goes the way that the first has left bare" {
+  level: List<Point> = [Point(200.0, 600.0), Point(600.0, 600.0)]
+  var garden = grown([level], [])
+  for _ in 0..2 {
+    garden.plant([Point(400.0, 640.0), Point(400.0, 607.0)], vigor: 0)
+    garden.finish_growing()
+  }
+
+  ways = garden.vines.stems.map(stem => stem.nodes.filter_map(node => node.grip?.way).first())
+  expect ways.has(:forward) and ways.has(:backward)
+}
+
 test "a garden stops growing when it's full, and its wire runs out" {
   var garden = Garden {}
   zigzag = List.filled_by(30, i => Point(100.0 + F64(i % 2) * 1000.0, 700.0 - F64(i) * 20.0))
