@@ -159,8 +159,6 @@ pub fn Garden.tick(edit self) {
   if @season() == :climbing {
     @ripened = 0
     for index in 0..@vines.stems.size {
-      invariant @clock == old @clock + 1 and has_only_grown(old self, self)
-      invariant @sun == old @sun and @leaf_size == old @leaf_size
       invariant every later in index..@vines.stems.size {
         identical(@vines.stems[later], (old @vines.stems)[later])
       }
@@ -181,11 +179,7 @@ pub fn Garden.tick(edit self) {
       )
     }
   } else {
-    for _ in 0..3 {
-      invariant has_only_grown(old self, self) and keeps_every_course(old self, self)
-
-      @ripen()
-    }
+    for _ in 0..3 { @ripen() }
   }
 }
 
@@ -234,8 +228,6 @@ fn Garden.ripen(edit self) {
   claim has_only_grown(old self, self) and keeps_every_course(old self, self)
 
   for index in 0..@vines.stems.size {
-    invariant has_only_grown(old self, self) and keeps_every_course(old self, self)
-
     place = Place { stem: index, node: @ripened }
     if not is_joint(place.node) or not @vines.has(place) { continue }
     bunch = cones.form(@vines.stems, place, @sun, @leaf_size, @clock) else continue

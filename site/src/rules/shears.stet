@@ -115,17 +115,7 @@ fn nearest_wire(garden: Garden, at: Point, within: F64) -> Size? {
       identical(least, within)
     }
 
-    invariant has_no_wire_within(garden.wires[..index], at, least)
-
     for number, bead in wire.beads {
-      invariant if nearest is some(found) {
-        found < garden.wires.size
-          and least < within
-          and any other in garden.wires[found].beads { identical(least, other.distance(at)) }
-      } else {
-        identical(least, within)
-      }
-
       invariant has_no_wire_within(garden.wires[..index], at, least)
       invariant every done in 0..number { not (wire.beads[done].distance(at) < least) }
 
@@ -226,8 +216,6 @@ fn Job.cuts(self, vines: Vines) -> List<Place> {
     :take_down(wire) => {
       var cuts = List<Place>()
       for index, stem in vines.stems {
-        invariant lists_first_holds(vines, wire, cuts, index)
-
         node = stem.nodes.find_where(it => it.grip?.wire == wire) else continue
         cuts.push(Place { stem: index, node })
       }
@@ -252,7 +240,6 @@ pub fn Job.kept(self, vines: Vines) -> List<Size> {
   var kept = vines.stems.map(stem => stem.point_count())
   cuts = @cuts(vines)
   for done, cut in cuts {
-    invariant kept.size == vines.stems.size
     invariant every index, stem in vines.stems {
       kept[index] <= stem.point_count() and every node in 0..stem.point_count() {
         (node >= kept[index])
@@ -451,9 +438,7 @@ fn take_down(edit garden: Garden, wire: Size) {
   kept = Job.take_down(wire).kept(garden.vines)
   garden.vines.cut_to(kept)
   for index, size in kept {
-    invariant identical(garden.wires, old garden.wires) and garden.vines.stems.size == kept.size
     invariant is_let_go(garden.vines, wire)
-    invariant every i, stem in was.stems { garden.vines.stems[i].parent == stem.parent }
     invariant every done in 0..index {
       Job.take_down(wire).leaves(was.stems[done], kept[done], garden.vines.stems[done])
     }
