@@ -74,7 +74,11 @@ pub fn Garden.add_wire(edit self, points: [Point]) {
 pub fn Garden.plant(edit self, points: [Point], vigor: Size = 320) {
   require not points.is_empty()
   claim identical(@wires, old @wires)
-  claim @vines.stems is [.., planted] and planted.tip is :searching(_) and planted.parent is none
+  claim @vines.stems is [.., planted]
+    and planted.parent is none
+    and planted.tip is :searching(search)
+    and search.sweep.leaving is none
+
   claim identical(@vines.stems[..@vines.stems.size - 1], (old @vines.stems)[..])
 
   var stem = Stem { nodes: path.evened(points).map(at => Node { at }), tip: :resting, vigor }

@@ -282,7 +282,8 @@ spec fn are_side_shoots(shoots: [Stem], vines: Vines, woken: Place?) -> Bool {
   bud = woken else return shoots.is_empty()
   vines.is_drawn(bud) and shoots.size == 2 and every shoot in shoots {
     shoot.parent == bud
-      and shoot.tip is :searching(_)
+      and shoot.tip is :searching(search)
+      and search.sweep.leaving == vines.stems[bud.stem].nodes.get(bud.node)?.grip
       and shoot.nodes is [foot]
       and identical(foot, Node { at: vines.point(bud) })
   }
