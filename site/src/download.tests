@@ -45,3 +45,15 @@ test "with the paper left out, a blank PNG is the same whichever paper is chosen
   files = tab.downloads()
   expect files[0] == files[1] and files[1] != files[2]
 }
+
+test "a title that's pasted with a slide's line break still saves as XML" {
+  tab = open_empty()
+  tab.paste("Title", "\u{b}No. 2")
+  expect not saved_svg(tab).contains("\u{b}")
+}
+
+test "a title that's spaced out keeps its gaps in the SVG" {
+  tab = open_empty()
+  tab.type("Title", "P A L E   A L E")
+  expect saved_svg(tab).contains("xml:space='preserve'>P A L E   A L E</text>")
+}
