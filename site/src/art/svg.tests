@@ -12,3 +12,32 @@ test "a strand bends round its middle points" {
   file = document([:strand(Strand { points, width: 2.0, ink: :twine })], :pale, true)
   expect file.contains("d='M0.0 0.0Q8.0 0.0 8.0 4.0Q8.0 8.0 0.0 8.0L0.0 8.0' stroke='#a9683a'")
 }
+
+// The words that a viewer shows for a file's one line of text.
+fn words_shown(file: Str) -> Text? {
+  (tag, rest) = (try file.cut_text("<text ").1).cut('>')
+  var words: Text = (try rest).cut('<').0
+  for (entity, letter) in [("&lt;", "<"), ("&gt;", ">"), ("&quot;", `"`), ("&#39;", "'")] {
+    words = words.replace(entity, letter)
+  }
+
+  if not tag.contains("xml:space='preserve'") { words = words.words().list().join(" ") }
+  words.replace("&amp;", "&")
+}
+
+fn is_allowed_in_xml(letter: Char) -> Bool {
+  letter is '\t' | '\n' | '\r' | ' '..='\u{fffd}' or letter >= '\u{10000}'
+}
+
+test "whatever the words are, the file is XML, and shows them as they were typed" (text: Text) {
+  words = Words { text, at: Point(600.0, 400.0), size: 30.0, is_italic: false }
+  file = document([:words(words)], :pale, true)
+  for letter in file.chars { expect is_allowed_in_xml(letter) }
+
+  var typed = ""
+  for letter in text.chars {
+    typed.push_char(if is_allowed_in_xml(letter) { letter } else { '\u{fffd}' })
+  }
+
+  expect words_shown(file) == typed
+}
