@@ -32,7 +32,7 @@ pub fn document(marks: [Mark], paper: Paper, has_background: Bool) -> Text {
     <svg xmlns='http://www.w3.org/2000/svg' viewBox='0 0 {sheet_width} {sheet_height}'
       fill='none' stroke-linecap='round' stroke-linejoin='round'>{elements}</svg>
     """
-  file.text()
+  file.xml()
 }
 
 fn strand_paths(strand: Strand, paper: Paper) -> List<Html> {
@@ -81,10 +81,11 @@ fn use_of(stamp: Stamp, number: Int) -> Html {
   "<use href='#{name_of(stamp.figure)}-{number}' transform='{placing}'/>"
 }
 
+// A viewer would close up a run of spaces, unless it's told to preserve them.
 fn line_of_text(words: Words, paper: Paper) -> Html {
   """
     <text x='{words.at.x}' y='{words.at.y}' text-anchor='middle' fill='{paper.color(:lettering)}'
       font-family='{typeface}' font-size='{words.size.to_fixed(1)}'
-      font-style='{words.style()}'>{words.text}</text>
+      font-style='{words.style()}' xml:space='preserve'>{words.text}</text>
     """
 }
