@@ -1,6 +1,6 @@
 import test_tabs { BrowserTab, css, wait }
 import ./helpers {
-  bare_paper, color_at, drag, open_empty, point_at, saved_svg, status, tally, tap, twine,
+  bare_paper, color_at, drag, open_empty, open_page, point_at, saved_svg, status, tally, tap, twine,
 }
 
 with test_tabs
@@ -132,6 +132,15 @@ test "Remove takes down a wire, or pulls up a vine" {
   wait(2s)
   expect tally(tab).starts_with("1 wire · 1 vine ·")
   expect color_at(tab, 400.0, 300.0) == bare_paper and color_at(tab, 800.0, 300.0) == twine
+}
+
+test "Remove pulls up a vine by its foot, even on a phone, where its wire is in reach too" {
+  tab = open_page()
+  tab.resize(360, 740)
+  wait(500ms)
+  tab.click("Remove")
+  tap(tab, 120.0, 515.0)
+  expect tally(tab).starts_with("6 wires · 5 vines")
 }
 
 test "Remove shows what it will take before the tap" {
