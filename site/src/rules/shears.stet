@@ -64,6 +64,17 @@ spec fn is_nearest_wire(wires: [Wire], wire: Int, at: Point, within: F64) -> Boo
   }
 }
 
+// Where a stem stands, if it's the first of its plant.
+fn foot_of(stem: Stem) -> Point? {
+  if stem.parent is none { stem.nodes.first()?.at } else { none }
+}
+
+spec fn has_no_foot_within(vines: Vines, at: Point, distance: F64) -> Bool {
+  every stem in vines.stems {
+    not (foot_of(stem) is some(foot) and foot.distance(at) < distance)
+  }
+}
+
 // The place on a stem, as it's drawn, that's nearest a point.
 fn nearest_place(vines: Vines, at: Point, within: F64) -> Place? {
   // What's picked is in reach, and nothing that's drawn is nearer. Only a miss picks nothing.
@@ -164,6 +175,11 @@ pub fn removal_at(garden: Garden, at: Point, within: F64) -> Job? {
     }
     some(:snip(_)) => false
     none => has_no_wire_within(garden.wires, at, within) and has_no_stem_within(vines, at, within)
+  }
+
+  // A tap that's nearer to a vine's foot than to a wire never costs that wire.
+  claim if result is some(:take_down(wire)) {
+    any bead in garden.wires[wire].beads { has_no_foot_within(vines, at, bead.distance(at)) }
   }
 
   if nearest_wire(garden, at, within) is some(wire) { return :take_down(wire) }
