@@ -84,6 +84,8 @@ fn nearest_place(vines: Vines, at: Point, within: F64) -> Place? {
     every point in stem.points() { not (point.distance(at) < limit) }
   }
 
+  claim has_no_foot_within(vines, at, limit)
+
   var nearest: Place? = none, least = within
   for index, stem in vines.stems {
     invariant if nearest is some(place) {
@@ -95,6 +97,10 @@ fn nearest_place(vines: Vines, at: Point, within: F64) -> Place? {
     for node, point in stem.points() {
       invariant every done in 0..index {
         every other in vines.stems[done].points() { not (other.distance(at) < least) }
+      }
+
+      invariant every done in 0..index {
+        not (foot_of(vines.stems[done]) is some(foot) and foot.distance(at) < least)
       }
 
       invariant every done in 0..node { not (stem.points()[done].distance(at) < least) }
@@ -140,6 +146,22 @@ fn nearest_wire(garden: Garden, at: Point, within: F64) -> Size? {
   nearest
 }
 
+// How far off the nearest foot is, or `within` if there's none as near as that.
+fn distance_to_foot(vines: Vines, at: Point, within: F64) -> F64 {
+  claim has_no_foot_within(vines, at, result)
+  claim identical(result, within)
+    or result < within and any stem in vines.stems {
+      foot_of(stem) is some(foot) and identical(result, foot.distance(at))
+    }
+
+  var least = within
+  for stem in vines.stems {
+    if foot_of(stem) is some(foot) and foot.distance(at) < least { least = foot.distance(at) }
+  }
+
+  least
+}
+
 // A cut is at the nearest point. If that's the first of a shoot that's all feeler, it's at the
 // foot.
 spec fn is_aimed(vines: Vines, cut: Place, at: Point, within: F64) -> Bool {
@@ -164,13 +186,15 @@ pub fn snip_at(garden: Garden, at: Point, within: F64) -> Job? {
   :snip(if is_at_foot { Place { ..cut, node: 0 } } else { cut })
 }
 
-// A wire comes before a vine, or one that's overgrown could never be picked.
+// A wire comes before a vine, or one that's overgrown could never be picked. But it doesn't come
+// before a foot that's nearer, or a vine that stands close to its wire could never be.
 pub fn removal_at(garden: Garden, at: Point, within: F64) -> Job? {
   spec vines = garden.vines
+  spec wire_reach = distance_to_foot(vines, at, within)
   claim if result is some(job) { job.fits(vines) }
   claim match result {
     some(:take_down(wire)) => is_nearest_wire(garden.wires, wire, at, within)
-    some(:pull_up(root)) => has_no_wire_within(garden.wires, at, within) and any place: Place {
+    some(:pull_up(root)) => has_no_wire_within(garden.wires, at, wire_reach) and any place: Place {
       is_nearest(vines, place, at, within) and root_of(vines.stems, place.stem) == root.stem
     }
     some(:snip(_)) => false
@@ -182,7 +206,8 @@ pub fn removal_at(garden: Garden, at: Point, within: F64) -> Job? {
     any bead in garden.wires[wire].beads { has_no_foot_within(vines, at, bead.distance(at)) }
   }
 
-  if nearest_wire(garden, at, within) is some(wire) { return :take_down(wire) }
+  to_foot = distance_to_foot(garden.vines, at, within)
+  if nearest_wire(garden, at, to_foot) is some(wire) { return :take_down(wire) }
   var place = try nearest_place(garden.vines, at, within)
   spec picked = place
   while garden.vines.stems[place.stem].parent is some(parent) {
