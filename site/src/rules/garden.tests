@@ -200,6 +200,16 @@ test "a second vine goes the way that the first has left bare" {
   expect ways.has(:forward) and ways.has(:backward)
 }
 
+test "a second vine climbs an upright wire too, though it's bare only below" {
+  var garden = grown([[Point(450.0, 700.0), Point(450.0, 200.0)]], [])
+  for _ in 0..2 {
+    garden.plant([Point(420.0, 520.0), Point(425.0, 480.0)])
+    garden.finish_growing()
+  }
+
+  expect garden.vines.stems[1].nodes.last_where(node => node.grip is not none)?.at.y == 200.0
+}
+
 test "a garden stops growing when it's full, and its wire runs out" {
   var garden = Garden {}
   zigzag = List.filled_by(30, i => Point(100.0 + F64(i % 2) * 1000.0, 700.0 - F64(i) * 20.0))
