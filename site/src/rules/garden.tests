@@ -210,6 +210,31 @@ test "a second vine climbs an upright wire too, though it's bare only below" {
   expect garden.vines.stems[1].nodes.last_where(node => node.grip is not none)?.at.y == 200.0
 }
 
+// Degrees from upright.
+type Slant = Int where -55 <= it <= 55
+type Flicks = List<(Spot, Spot)> where it.size <= 4
+
+test "no vine goes down a steep wire that it has room to climb" (
+  slant: Slant,
+  is_reversed: Bool,
+  flicks: Flicks,
+) {
+  along = point.toward(point.up + F64(slant).to_radians()) * 250.0
+  (top, bottom) = (at((128, 128)) + along, at((128, 128)) - along)
+  var garden = grown([if is_reversed { [top, bottom] } else { [bottom, top] }], [])
+  for (from, to) in flicks {
+    garden.plant([at(from), at(to)], vigor: 0)
+    garden.finish_growing()
+  }
+
+  for stem in garden.vines.stems {
+    [first, .., last] = stem.nodes.filter(node => node.grip is not none) else continue
+
+    // One turn takes 42 units of wire.
+    if first.at.distance(top) > 45.0 { expect last.at.distance(top) < 7.0 }
+  }
+}
+
 test "a garden stops growing when it's full, and its wire runs out" {
   var garden = Garden {}
   zigzag = List.filled_by(30, i => Point(100.0 + F64(i % 2) * 1000.0, 700.0 - F64(i) * 20.0))
