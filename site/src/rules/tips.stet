@@ -10,6 +10,10 @@ const ticks_per_stretch = 4
 const ticks_per_grip = 2
 const ticks_per_curl = 3
 const curl_nodes = 13
+const beads_per_turn = 12
+
+// A wire is steep if it rises by more than this for each unit of its length, which is 30 degrees.
+const steep_rise = 0.5
 
 // The nodes to add to a stem, and what its tip does next.
 pub data Step { nodes: List<Node> = [], tip: Tip }
@@ -176,10 +180,16 @@ pub fn search(sweep: Sweep, stretch: Size) -> Tip {
   :searching(Search { sweep, stretch, dozes_at: sweep.age + stretch * ticks_per_stretch + 130 })
 }
 
-// A vine would rather go where there's bare wire, and upward, and on as it was heading.
+// A vine climbs a steep wire if there's room for a turn. Elsewhere it would rather go where there's
+// bare wire, and upward, and on as it was heading.
 fn better_way(support: Support, heading: Point, stems: [Stem], wire: Wire) -> Way {
+  direction = wire.direction_at(support.bead)
+  rise = direction.dot(toward(up))
+  if rise > steep_rise and support.bead + beads_per_turn < wire.beads.size { return :forward }
+  if rise < -steep_rise and support.bead >= beads_per_turn { return :backward }
+
   wound = wound_beads(stems, support.wire)
-  leaning = wire.direction_at(support.bead).dot(toward(up) + heading * 0.5)
+  leaning = direction.dot(toward(up) + heading * 0.5)
   forward = appeal(wound, support.bead + 1, min(support.bead + 41, wire.beads.size))
   backward = appeal(wound, max(support.bead - 40, 0), support.bead)
   if forward * (2.0 + leaning) >= backward * (2.0 - leaning) { :forward } else { :backward }
