@@ -33,3 +33,4 @@ expect best_lines(["A", "B"]) == ["A B"]
 expect spell("  ") fails Refusal.blank
 expect spell("Zoë") fails Refusal.no_shape('ë')
 expect spell("Wolfeschlegelstein") fails Refusal.too_long
+expect barest_wire("Oktoberfest") <= 9
