@@ -1,8 +1,7 @@
 import ./tips { wound_beads }
 
 // The most beads that are left bare on any one wire.
-fn barest_wire(name: Str) -> Int {
-  var garden = spell(name)
+fn barest_wire(take garden: Garden) -> Int {
   while garden.season() == :climbing { garden.tick() }
   var most = 0
   for index, wire in garden.wires {
@@ -12,11 +11,31 @@ fn barest_wire(name: Str) -> Int {
   most
 }
 
+const letters = "ABCDEFGHIJKLMNOPQRSTUVWXYZ0123456789&-'"
+
 test "every stroke of every letter is climbed, large or small" {
   var missed = List<Text>()
-  for letter in "ABCDEFGHIJKLMNOPQRSTUVWXYZ0123456789&-'".chars {
+  for letter in letters.chars {
     for name in ["{letter}", "HH{letter}{letter}{letter}HHHHH"] {
-      if barest_wire(name) > 9 { missed.push(name) }
+      if barest_wire(spell(name)) > 9 { missed.push(name) }
+    }
+  }
+
+  expect missed == []
+}
+
+// Small letters are crowded, so their sizes are tried closer together. A shoot's first swing goes
+// by its number, so the two copies of a letter start differently.
+test "every stroke of every letter is climbed at any height" {
+  set_time_limit(120s)
+  var missed = List<(Char, F64)>()
+  for letter in letters.chars {
+    var height = least_height
+    while height <= 380.0 {
+      var garden = Garden {}
+      string_line(edit garden, "{letter}{letter}", 100.0, height)
+      if barest_wire(garden) > 9 { missed.push((letter, height.round())) }
+      height *= 1.05
     }
   }
 
@@ -33,4 +52,4 @@ expect best_lines(["A", "B"]) == ["A B"]
 expect spell("  ") fails Refusal.blank
 expect spell("Zoë") fails Refusal.no_shape('ë')
 expect spell("Wolfeschlegelstein") fails Refusal.too_long
-expect barest_wire("Oktoberfest") <= 9
+expect barest_wire(spell("Oktoberfest")) <= 9
