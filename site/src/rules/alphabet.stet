@@ -23,7 +23,7 @@ table shape(letter: Char) -> (F64, Str)? {
   'H'         => (0.54, "08 00|88 80|04 84")
   'I'         => (0.04, "48 40")
   'J'         => (0.42, "06 ~08 48 ~88 85 80")
-  'K'         => (0.52, "08 00|88 24|05 80")
+  'K'         => (0.52, "08 00|88 04 80")
   'L'         => (0.44, "88 08 00")
   'M'         => (0.74, "08 00 45|88 80 45")
   'N'         => (0.56, "08 00|88 00|88 80")
