@@ -246,6 +246,29 @@ test "a garden stops growing when it's full, and its wire runs out" {
   expect 14_000 <= garden.vines.stems.sum(stem => stem.nodes.size) <= 14_010
 }
 
+// A dozing shoot, on a sheet that a long stump fills.
+fn full_sheet() -> Garden {
+  var garden = grown([], [shoot_at(400.0)])
+  nodes = List.filled(most_nodes, Node { at: Point(900.0, 700.0) })
+  garden.vines.add(Stem { nodes, tip: :resting, leafed: most_nodes })
+  garden
+}
+
+test "on a full sheet, a new wire doesn't make a dozing tip vanish" {
+  var garden = full_sheet()
+  before = garden.vines.stems[0].points()
+  garden.add_wire(upright(100.0))
+  garden.tick()
+  expect garden.vines.stems[0].points() == before and garden.vines.stems[0].tip is :resting
+}
+
+test "on a full sheet, a snip's side shoots can be seen" {
+  var garden = full_sheet()
+  shears.Job.snip(Place { stem: 0, node: 50 }).carry_out(edit garden)
+  garden.tick()
+  expect garden.vines.stems[2..].map(stem => stem.points().size) == [2, 2]
+}
+
 test "a feeler can't skip a wire while its stem is lengthening either" {
   var garden = Garden {}
   for eighth in 0..8 {

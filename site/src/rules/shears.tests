@@ -201,3 +201,9 @@ test "a side shoot that's snipped as it sprouts is no longer counted" {
   work(edit garden, snip_at(garden, garden.vines.stems[1].feeler()[0], 15.0))
   expect Tally(garden).side_shoots == 1
 }
+
+test "a vine that's snipped just above its foot is no longer counted" {
+  var garden = one_vine()
+  work(edit garden, snip_at(garden, Point(400.0, 696.0), 15.0))
+  expect Tally(garden) == Tally { wires: 2 }
+}
