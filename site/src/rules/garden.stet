@@ -140,6 +140,13 @@ spec fn took_its_turn(was: Stem, now: Stem, wires: [Wire], clock: Int) -> Bool {
     and tips.is_due(was, wires, clock, now.nodes[was.nodes.size..], now.tip)
 }
 
+// Whether a stem that has stopped is still drawn through all the points that it had.
+spec fn stops_as_it_lay(was: Stem, now: Stem) -> Bool {
+  now.tip is not :resting
+    or now.nodes.size >= was.point_count()
+      and every i, at in was.feeler() { identical(now.nodes[was.nodes.size + i].at, at) }
+}
+
 // Whether the wires and the stems are the same ones, and no stem has lost anything.
 spec fn has_only_grown(was: Garden, now: Garden) -> Bool {
   identical(now.wires, was.wires)
@@ -154,6 +161,9 @@ pub fn Garden.tick(edit self) {
   claim node_count(@vines.stems) >= most_nodes or every index, was in old @vines.stems {
     took_its_turn(was, @vines.stems[index], @wires, @clock)
   }
+
+  // Full or not, no tip vanishes as it stops.
+  claim every index, was in old @vines.stems { stops_as_it_lay(was, @vines.stems[index]) }
 
   claim before Vines.hang(vines, _, bunch) {
     cones.is_lit(vines.stems, bunch.at, old @sun, old @leaf_size)
@@ -197,6 +207,7 @@ fn Garden.advance_tip(edit self, index: Size) {
   claim identical(self, Garden { ..old self, vines: @vines })
   claim differ_only_at(old @vines.stems, @vines.stems, index)
   claim keeps_growth((old @vines.stems)[index], @vines.stems[index])
+  claim stops_as_it_lay((old @vines.stems)[index], @vines.stems[index])
   claim node_count(@vines.stems) >= node_count(old @vines.stems)
   claim node_count(@vines.stems) >= most_nodes
     or took_its_turn((old @vines.stems)[index], @vines.stems[index], @wires, @clock)

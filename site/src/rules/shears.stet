@@ -10,10 +10,11 @@ import ./wire { Wire }
 
 pub type Job = snip(Place) | pull_up(root: Place) | take_down(wire: Size)
 
-// Whether a job's place is on these vines. Only a whole plant can be pulled up.
+// Whether a job's place is on these vines. A snip can't leave a single point, which couldn't be
+// seen, and only a whole plant can be pulled up.
 fn Job.fits(self, vines: Vines) -> Bool {
   match self {
-    :snip(cut) => vines.is_drawn(cut)
+    :snip(cut) => vines.is_drawn(cut) and cut.node != 1
     :pull_up(root) =>
       vines.is_drawn(root) and root.node == 0 and vines.stems[root.stem].parent is none
     :take_down(_) => true
@@ -384,6 +385,11 @@ pub fn Job.carry_out(self, edit garden: Garden) {
       root_of(was.stems, index) == root_of(was.stems, place.stem)
         or identical(garden.vines.stems[index], stem)
     }
+  }
+
+  // No stem is cut down to a single point, which would be counted though it can't be seen.
+  claim every index, stem in garden.vines.stems {
+    stem.point_count() != 1 or index < was.stems.size and was.stems[index].point_count() == 1
   }
 
   match self {
