@@ -213,7 +213,13 @@ fn Garden.advance_tip(edit self, index: Size) {
     or took_its_turn((old @vines.stems)[index], @vines.stems[index], @wires, @clock)
 
   step = tips.next_step(@vines.stems[index], @vines.stems, @wires, @clock) else return
-  @vines.extend(index, step.nodes, if @is_full() { :resting } else { step.tip })
+  if @is_full() {
+    // The tip stops for good, and any feeler firms up as it lies.
+    soft = @vines.stems[index].feeler().map(at => Node { at })
+    @vines.extend(index, soft, :resting)
+  } else {
+    @vines.extend(index, step.nodes, step.tip)
+  }
 }
 
 fn Garden.open_leaves(edit self, index: Size) {

@@ -163,13 +163,10 @@ fn distance_to_foot(vines: Vines, at: Point, within: F64) -> F64 {
   least
 }
 
-// A cut is at the nearest point. If that's the first of a shoot that's all feeler, it's at the
-// foot.
+// A cut is at the nearest point. If that's the first above a stem's foot, it's at the foot.
 spec fn is_aimed(vines: Vines, cut: Place, at: Point, within: F64) -> Bool {
-  is_all_feeler = vines.stems.get(cut.stem)?.nodes.size == 1
-  if is_all_feeler and cut.node == 1 { return false }
   is_nearest(vines, cut, at, within)
-    or (is_all_feeler and cut.node == 0 and is_nearest(vines, Place { ..cut, node: 1 }, at, within))
+    or (cut.node == 0 and is_nearest(vines, Place { ..cut, node: 1 }, at, within))
 }
 
 pub fn snip_at(garden: Garden, at: Point, within: F64) -> Job? {
@@ -181,10 +178,7 @@ pub fn snip_at(garden: Garden, at: Point, within: F64) -> Job? {
   }
 
   cut = try nearest_place(garden.vines, at, within)
-
-  // A shoot that's all feeler, if cut at its foot, goes whole. A lone node couldn't be seen.
-  is_at_foot = cut.node == 1 and garden.vines.stems[cut.stem].nodes.size == 1
-  :snip(if is_at_foot { Place { ..cut, node: 0 } } else { cut })
+  :snip(if cut.node == 1 { Place { ..cut, node: 0 } } else { cut })
 }
 
 // A wire comes before a vine, or one that's overgrown could never be picked. But it doesn't come

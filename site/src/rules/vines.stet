@@ -149,6 +149,15 @@ pub fn Vines.kept_by(self, cut: Place) -> List<Size> {
   claim result.size == @stems.size
   claim every index in 0..@stems.size { keeps_exactly(@stems, index, result[index], cut) }
 
+  // Any other stem stays whole or goes whole.
+  claim every index, stem in @stems {
+    if index == cut.stem {
+      result[index] == cut.node
+    } else {
+      result[index] == 0 or result[index] == stem.point_count()
+    }
+  }
+
   var kept = List<Size>()
   for index, stem in @stems {
     // A parent comes before its side shoots, so its count is already right when they need it.
