@@ -26,6 +26,16 @@ test "a tap plants a shoot, but doesn't string a wire" {
   expect tally(tab) == "1 vine"
 }
 
+test "a finger that trembles in one place doesn't string a wire" {
+  tab = open_empty()
+  tab.resize(360, 740)
+  wait(500ms)
+  tab.finger_down(css("canvas"), 100.0, 100.0)
+  for i in 1..=8 { tab.finger_move(css("canvas"), 100.0 + F64(i % 2), 100.0) }
+  tab.finger_up()
+  expect tally(tab) == "" and tab.is_visible("To string a wire, hold and drag.")
+}
+
 test "a stroke shows as it's drawn, and is dropped by Escape or a change of tool" {
   tab = open_empty()
   point_at(tab, 400.0, 550.0)
