@@ -2,7 +2,7 @@
 import widgets/toasts
 import ./art/mark { Mark }
 import ./art/scene
-import ./rules/path
+import ./rules/path { shortest_stroke }
 import ./rules/point { Point }
 import ./rules/shears { Job }
 import ./studio
@@ -13,9 +13,6 @@ pub table Tool | hint: Str {
   snip         | "Tap a vine to cut it there. The nearest buds below wake as side shoots."
   remove       | "Tap a wire to take it down, or a vine's foot to pull it up."
 }
-
-// Anything shorter is a tap.
-const shortest_stroke = 20.0
 
 // `pointer` tells the finger that's drawing from any others.
 pub data Stroke { pointer: Int, points: List<Point> }
@@ -117,7 +114,7 @@ action let_fall() {
 }
 
 fn string_wire(points: [Point]) {
-  if path.length(points) < shortest_stroke {
+  if path.is_tap(points) {
     toasts.show("To string a wire, hold and drag.")
   } else if not studio.garden.has_wire_for(points) {
     toasts.show("There isn't that much wire left. Remove some first.", kind: :warning)
@@ -129,7 +126,7 @@ fn string_wire(points: [Point]) {
 fn plant_shoot(points: [Point]) {
   if studio.garden.is_full() {
     toasts.show("The garden is full. Snip or remove a vine first.", kind: :warning)
-  } else if path.length(points) < shortest_stroke {
+  } else if path.is_tap(points) {
     studio.plant([points[0], (points[0] - Point(0.0, shortest_stroke)).kept_on_sheet()])
   } else {
     studio.plant(path.tidied(points))

@@ -32,6 +32,10 @@ pub fn evened(points: [Point]) -> List<Point> {
   even
 }
 
+pub const shortest_stroke = 20.0
+
+pub fn is_tap(stroke: [Point]) -> Bool { length(stroke) < shortest_stroke }
+
 // Takes the shake out of a hand's stroke. One that's nearly straight is pulled taut.
 pub fn tidied(stroke: [Point]) -> List<Point> {
   var points = evened(stroke)

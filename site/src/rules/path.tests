@@ -18,5 +18,14 @@ test "a bend is kept, and so is a stroke that doubles back" {
   expect doubled.any(point => point.x > 190.0)
 }
 
+type Waver = Int where -15 <= it <= 15
+
+test "any stroke that isn't a tap leaves a line that can be seen" (wavers: List<(Waver, Waver)>) {
+  stroke = wavers.map(((x, y)) => Point(F64(x), F64(y)))
+  if is_tap(stroke) { return }
+  line = tidied(stroke)
+  expect line.any(point => point.distance(line[0]) > 2.0 * spacing)
+}
+
 expect tidied([]) == []
 expect tidied([Point(5.0, 5.0), Point(5.0, 5.0)]) == [Point(5.0, 5.0)]
