@@ -34,7 +34,10 @@ pub fn evened(points: [Point]) -> List<Point> {
 
 pub const shortest_stroke = 20.0
 
-pub fn is_tap(stroke: [Point]) -> Bool { length(stroke) < shortest_stroke }
+// A tap never gets that far from where it began, however long it trembles there.
+pub fn is_tap(stroke: [Point]) -> Bool {
+  stroke.all(point => point.distance(stroke[0]) < shortest_stroke)
+}
 
 // Takes the shake out of a hand's stroke. One that's nearly straight is pulled taut.
 pub fn tidied(stroke: [Point]) -> List<Point> {
