@@ -19,6 +19,17 @@ test "a wire that's begun with keys doesn't hold up the mouse" {
   expect tally(tab) == "1 wire" and color_at(tab, 400.0, 300.0) == twine
 }
 
+test "Enter that's held down removes only what was previewed" {
+  tab = open_empty()
+  for x in [595.0, 610.0] { drag(tab, x, 700.0, x, 300.0) }
+  tab.click("Remove")
+  tab.press_in(css("canvas"), "up")
+  tab.key_down("enter")
+  tab.key_repeat("enter")
+  tab.key_up("enter")
+  expect tally(tab) == "1 wire" and color_at(tab, 610.0, 400.0) == twine
+}
+
 test "typing a title doesn't run shortcuts" {
   tab = open_page()
   tab.type("Title", "pf3?")

@@ -23,6 +23,19 @@ test "an Undo is saved too" {
   expect tally(tab) == "1 wire"
 }
 
+test "a drawing that a frame replaced comes back, after the sun is moved a long way by keys" {
+  set_time_limit(120s)
+  tab = open_empty()
+  tab.click("Pause")
+  drag(tab, 400.0, 600.0, 400.0, 200.0)
+  tab.click("Wreath")
+  tab.focus("Sun")
+  for _ in 0..60 { tab.press("right") }
+  expect tab.value("Sun") == "20"
+  while tally(tab) != "1 wire" and tab.is_enabled("Undo") { tab.click("Undo") }
+  expect tally(tab) == "1 wire"
+}
+
 test "two tabs work on one garden, and neither can undo the other's work" {
   first = open_empty()
   second = open_page()
