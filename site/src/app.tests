@@ -30,6 +30,38 @@ test "Enter that's held down removes only what was previewed" {
   expect tally(tab) == "1 wire" and color_at(tab, 610.0, 400.0) == twine
 }
 
+test "a key that's held on any control makes one step, which Undo and Redo take whole" {
+  set_time_limit(120s)
+  (tool, control, key) = each(
+    ("Wire", "Sun", "right"),
+    ("Wire", "Leaf size", "left"),
+    ("Wire", "Words", "down"),
+    ("Shoot", "The garden", "enter"),
+    ("Snip", "The garden", "enter"),
+    ("Remove", "The garden", "enter"),
+  )
+
+  tab = open_empty()
+  tab.click("Pause")
+  drag(tab, 600.0, 610.0, 600.0, 300.0)
+  tab.click("Shoot")
+  tap(tab, 600.0, 700.0)
+  tab.click("Finish growing")
+  tab.click(tool)
+  before = tab.stored(:local, "garden")
+
+  tab.focus(control)
+  tab.key_down(key)
+  for _ in 0..3 { tab.key_repeat(key) }
+  tab.key_up(key)
+  after = tab.stored(:local, "garden")
+  expect after != before
+  tab.click("Undo")
+  expect tab.stored(:local, "garden") == before
+  tab.click("Redo")
+  expect tab.stored(:local, "garden") == after
+}
+
 test "typing a title doesn't run shortcuts" {
   tab = open_page()
   tab.type("Title", "pf3?")
