@@ -103,7 +103,7 @@ view Picture() {
     on.keydown.right.prevent={hand.nudge(Point(1.0, 0.0))}
     on.keydown.up.prevent={hand.nudge(Point(0.0, -1.0))}
     on.keydown.down.prevent={hand.nudge(Point(0.0, 1.0))}
-    on.keydown.enter={hand.press_key()}
+    on.keydown.enter={if not event.repeat { hand.press_key() }}
     on.blur={hand.cancel()}
     on.pointerleave={hand.leave()}
     on.pointercancel={hand.cancel()}

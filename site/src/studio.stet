@@ -22,14 +22,32 @@ pub live label = @saved_label.value
 // Every tab grows a garden in the same way, so only the one that last changed it saves the growth.
 var made_last_change = false
 
+type Setting = sun | leaf_size | words
+
+// The setting that was just changed, if nothing else has been done since.
+var last_setting: Setting? = none
+
 fn first_garden() -> Garden {
   lettering.spell("Hops") catch _ { panic("every letter of Hops has a shape") }
 }
 
-// Everything that someone does to the garden goes through here, as one step that can be undone.
+// Makes a change as one step that can be undone.
 fn change<E>(make_change: fn(edit Garden) fails E) fails E {
   @history.change(edit @garden, make_change)
+  @last_setting = none
   save()
+}
+
+// A run of changes to one setting is one step, or a held key would push all else out of the
+// history.
+fn adjust(setting: Setting, make_change: fn(edit Garden)) {
+  if @last_setting == setting {
+    make_change(edit @garden)
+    save()
+  } else {
+    change(make_change)
+    @last_setting = setting
+  }
 }
 
 fn save() {
@@ -42,6 +60,7 @@ fn follow_other_tab() {
   @made_last_change = false
   @garden = @saved_garden.value
   @history.clear()
+  @last_setting = none
 }
 
 pub fn start_from(frame: Frame) { change(it => it = Garden { ..frame.planted(), sun: it.sun }) }
@@ -53,13 +72,14 @@ pub fn spell(name: Str) {
 pub fn add_wire(points: [Point]) { change(it => it.add_wire(points)) }
 pub fn plant(points: [Point]) { change(it => it.plant(points)) }
 pub fn carry_out(job: Job) { change(it => job.carry_out(edit it)) }
-pub fn move_sun(sun: Sun) { change(it => it.move_sun(sun)) }
-pub fn resize_leaves(size: LeafSize) { change(it => it.resize_leaves(size)) }
-pub fn move_words(place: WordsAt) { change(it => it.words_at = place) }
+pub fn move_sun(sun: Sun) { adjust(:sun, it => it.move_sun(sun)) }
+pub fn resize_leaves(size: LeafSize) { adjust(:leaf_size, it => it.resize_leaves(size)) }
+pub fn move_words(place: WordsAt) { adjust(:words, it => it.words_at = place) }
 
 pub fn set_label(edited: Label) { @saved_label.set(edited) }
 
 pub fn undo() {
+  @last_setting = none
   if @history.undo(edit @garden) { save() }
 }
 

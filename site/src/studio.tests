@@ -36,6 +36,21 @@ test "a drawing that a frame replaced comes back, after the sun is moved a long 
   expect tally(tab) == "1 wire"
 }
 
+test "a setting starts a new step after a stroke, an Undo or another tab's change" {
+  tab = open_empty()
+  tab.type("Sun", "10")
+  match each("stroke", "undo", "tab") {
+    "stroke" => drag(tab, 400.0, 600.0, 400.0, 200.0)
+    "undo" => tab.click("Undo")
+    else => tab.store(:local, "garden", `{"sun": 30}`)
+  }
+
+  (sun, before) = (tab.value("Sun"), tally(tab))
+  tab.type("Sun", "60")
+  tab.click("Undo")
+  expect tab.value("Sun") == sun and tally(tab) == before
+}
+
 test "two tabs work on one garden, and neither can undo the other's work" {
   first = open_empty()
   second = open_page()
