@@ -65,6 +65,17 @@ test "a second finger doesn't draw, and an interrupted touch leaves nothing" {
   expect tally(tab) == "2 wires" and color_at(tab, 900.0, 300.0) == twine
 }
 
+test "a palm that the device rejects doesn't drop the stroke that's being drawn" {
+  tab = open_empty()
+  point_at(tab, 400.0, 550.0)
+  tab.pointer_down()
+  point_at(tab, 400.0, 200.0)
+  tab.finger_down(css("canvas"), 600.0, 400.0)
+  tab.cancel_touch()
+  tab.pointer_up()
+  expect tally(tab) == "1 wire"
+}
+
 test "Undo and Redo go a stroke at a time, and back to the frame before" {
   tab = open_empty()
   drag(tab, 400.0, 550.0, 400.0, 200.0)
