@@ -76,6 +76,29 @@ test "a palm that the device rejects doesn't drop the stroke that's being drawn"
   expect tally(tab) == "1 wire"
 }
 
+fn stray_touch(tab: BrowserTab, is_canceled: Bool) {
+  tab.finger_down(css("canvas"), 600.0, 400.0)
+  tab.finger_move(css("canvas"), 700.0, 300.0)
+  if is_canceled { tab.cancel_touch() } else { tab.finger_up() }
+}
+
+test "a stray touch makes no difference to what any tool does" {
+  set_time_limit(120s)
+  (label, is_canceled) = (each("Wire", "Shoot", "Snip", "Remove"), each(false, true))
+  tab = open_two_vines()
+  tab.click(label)
+  drag(tab, 300.0, 420.0, 400.0, 420.0)
+  undisturbed = tab.stored(:local, "garden")
+  tab.click("Undo")
+
+  point_at(tab, 300.0, 420.0)
+  tab.pointer_down()
+  point_at(tab, 400.0, 420.0)
+  stray_touch(tab, is_canceled)
+  tab.pointer_up()
+  expect tab.stored(:local, "garden") == undisturbed
+}
+
 test "Undo and Redo go a stroke at a time, and back to the frame before" {
   tab = open_empty()
   drag(tab, 400.0, 550.0, 400.0, 200.0)
