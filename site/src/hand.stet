@@ -50,6 +50,11 @@ pub fn leave() {
   if @stroke is none { @aim = none }
 }
 
+// The browser has taken a pointer away, which may only be a palm that's resting on the sheet.
+pub fn interrupt(pointer: Int) {
+  if @stroke?.pointer == pointer { cancel() } else { leave() }
+}
+
 pub fn press(pointer: Int, to: Aim) {
   if @stroke is some(stroke) and stroke.pointer != keyboard { return }
   @aim = to

@@ -85,7 +85,10 @@ fn stray_touch(tab: BrowserTab, is_canceled: Bool) {
 test "a stray touch makes no difference to what any tool does" {
   set_time_limit(120s)
   (label, is_canceled) = (each("Wire", "Shoot", "Snip", "Remove"), each(false, true))
-  tab = open_two_vines()
+  tab = open_empty()
+  tab.click("Pause")
+  tab.click("Shoot")
+  drag(tab, 400.0, 500.0, 400.0, 380.0)
   tab.click(label)
   drag(tab, 300.0, 420.0, 400.0, 420.0)
   undisturbed = tab.stored(:local, "garden")

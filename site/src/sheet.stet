@@ -106,6 +106,6 @@ view Picture() {
     on.keydown.enter={if not event.repeat { hand.press_key() }}
     on.blur={hand.cancel()}
     on.pointerleave={hand.leave()}
-    on.pointercancel={hand.cancel()}
+    on.pointercancel={hand.interrupt(event.id)}
   ></canvas>
 }
