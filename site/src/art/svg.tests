@@ -17,7 +17,13 @@ test "a strand bends round its middle points" {
 fn words_shown(file: Str) -> Text? {
   (tag, rest) = (try file.cut_text("<text ").1).cut('>')
   var words: Text = (try rest).cut('<').0
-  for (entity, letter) in [("&lt;", "<"), ("&gt;", ">"), ("&quot;", `"`), ("&#39;", "'")] {
+  for (entity, letter) in [
+    ("&lt;", "<"),
+    ("&gt;", ">"),
+    ("&quot;", `"`),
+    ("&#39;", "'"),
+    ("&#13;", "\r"),
+  ] {
     words = words.replace(entity, letter)
   }
 
