@@ -45,3 +45,20 @@ pub fn saved_svg(tab: BrowserTab) -> Text {
   tab.click("Save SVG")
   (tab.downloads().last() else panic("nothing was saved")).text()
 }
+
+// One wire with a full-grown vine on it, both made by hand.
+pub fn open_drawing() -> BrowserTab {
+  tab = open_empty()
+  drag(tab, 400.0, 700.0, 400.0, 200.0)
+  tab.click("Shoot")
+  drag(tab, 400.0, 770.0, 400.0, 730.0)
+  tab.click("Finish growing")
+  tab
+}
+
+pub fn spell(tab: BrowserTab, name: Str) {
+  tab.type("Name to spell", name)
+  tab.click("String it")
+}
+
+pub fn is_asking(tab: BrowserTab) -> Bool { tab.is_visible("Replace your drawing?") }
