@@ -1,6 +1,7 @@
 // The garden that's on the page, with its history and its clock.
 import storage
 import extra/undo { History }
+import widgets/dialog
 import ./art/label { Label }
 import ./rules/cones { Sun }
 import ./rules/frames { Frame }
@@ -32,7 +33,7 @@ fn first_garden() -> Garden {
 }
 
 // Makes a change as one step that can be undone.
-fn change<E>(make_change: fn(edit Garden) fails E) fails E {
+fn change(make_change: fn(edit Garden)) {
   @history.change(edit @garden, make_change)
   @last_setting = none
   save()
@@ -63,11 +64,30 @@ fn follow_other_tab() {
   @last_setting = none
 }
 
-pub fn start_from(frame: Frame) { change(it => it = Garden { ..frame.planted(), sun: it.sun }) }
+pub fn start_from(frame: Frame) { offer(frame.planted()) }
+pub fn spell(name: Str) { offer(lettering.spell(name)) }
 
-pub fn spell(name: Str) {
-  change(it => it = Garden { ..lettering.spell(name), sun: it.sun })
+// Stet drops the rest of the double click or the held Enter that opens a question, so neither can
+// answer it.
+action offer(fresh: Garden) {
+  skip if running
+
+  if @garden.is_drawing() {
+    is_agreed = await dialog.confirm(
+      "Replace your drawing?",
+      detail: "Undo can bring it back only until the page is reloaded or closed.",
+      accept: "Replace",
+      decline: "Keep it",
+      is_destructive: true,
+    )
+
+    if not is_agreed { return }
+  }
+
+  replace_garden(fresh)
 }
+
+fn replace_garden(fresh: Garden) { change(it => it = Garden { ..fresh, sun: it.sun }) }
 
 pub fn add_wire(points: [Point]) { change(it => it.add_wire(points)) }
 pub fn plant(points: [Point]) { change(it => it.plant(points)) }

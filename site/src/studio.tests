@@ -29,6 +29,7 @@ test "a drawing that a frame replaced comes back, after the sun is moved a long 
   tab.click("Pause")
   drag(tab, 400.0, 600.0, 400.0, 200.0)
   tab.click("Wreath")
+  tab.click("Replace")
   tab.focus("Sun")
   for _ in 0..60 { tab.press("right") }
   expect tab.value("Sun") == "20"

@@ -19,6 +19,8 @@ pub fn Frame.wires(self) -> List<List<Point>> {
 }
 
 pub fn Frame.planted(self) -> Garden {
+  claim not result.is_worked
+
   var garden = Garden { words_at: @words_at, leaf_size: if self == :hop_yard { 36 } else { 42 } }
   for wire in @wires() { garden.add_wire(wire) }
 
@@ -30,7 +32,7 @@ pub fn Frame.planted(self) -> Garden {
     garden.plant(mirrored(climb.shoot), vigor: vigor)
   }
 
-  garden
+  Garden { ..garden, is_worked: false }
 }
 
 fn mirrored(points: [Point]) -> List<Point> { points.map(it => Point(sheet_width - it.x, it.y)) }

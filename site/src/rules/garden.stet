@@ -40,6 +40,16 @@ pub data Garden is Json {
   ripened: Size = 0,
   // The tick by which the newest leaf or cone has its full size.
   settles_at: Size = 0,
+  // Whether anyone has strung, planted, snipped or removed anything here by hand. A garden that was
+  // saved without this field may have been worked, so it counts as if it was.
+  is_worked: Bool = true,
+}
+
+// Whether there's work by hand to lose. What has been removed leaves an empty wire or stem behind.
+pub fn Garden.is_drawing(self) -> Bool {
+  @is_worked
+    and (@wires.any(wire => not wire.beads.is_empty())
+      or @vines.stems.any(stem => not stem.nodes.is_empty()))
 }
 
 pub fn Garden.is_full(self) -> Bool { @vines.stems.sum(stem => stem.nodes.size) >= most_nodes }
@@ -60,10 +70,11 @@ spec fn is_woken(was: Stem, now: Stem) -> Bool {
 
 // A new wire sets every dozing tip sweeping again.
 pub fn Garden.add_wire(edit self, points: [Point]) {
-  claim identical(@wires, old @wires + [Wire.along(points)])
+  claim @is_worked and identical(@wires, old @wires + [Wire.along(points)])
   claim @vines.stems.size == old @vines.stems.size
   claim every index, was in old @vines.stems { is_woken(was, @vines.stems[index]) }
 
+  @is_worked = true
   @wires.push(Wire.along(points))
   for index in 0..@vines.stems.size {
     if @vines.stems[index].tip is :dozing(sweep) { @vines.extend(index, [], tips.search(sweep, 0)) }
@@ -73,7 +84,7 @@ pub fn Garden.add_wire(edit self, points: [Point]) {
 // Adds a bare stem along `points`, whose last point is its tip.
 pub fn Garden.plant(edit self, points: [Point], vigor: Size = 320) {
   require not points.is_empty()
-  claim identical(@wires, old @wires)
+  claim @is_worked and identical(@wires, old @wires)
   claim @vines.stems is [.., planted]
     and planted.parent is none
     and planted.tip is :searching(search)
@@ -85,6 +96,7 @@ pub fn Garden.plant(edit self, points: [Point], vigor: Size = 320) {
   heading = stem.heading_at(stem.nodes.size - 1)
   stem.tip = tips.search(Sweep { heading, swing: tau * chance(@vines.stems.size) }, 90)
   @vines.add(stem)
+  @is_worked = true
 }
 
 spec fn keeps_every_course(was: Garden, now: Garden) -> Bool {
@@ -147,9 +159,11 @@ spec fn stops_as_it_lay(was: Stem, now: Stem) -> Bool {
       and every i, at in was.feeler() { identical(now.nodes[was.nodes.size + i].at, at) }
 }
 
-// Whether the wires and the stems are the same ones, and no stem has lost anything.
+// Whether the wires and the stems are the same ones, and no stem has lost anything. Growing isn't
+// work by hand.
 spec fn has_only_grown(was: Garden, now: Garden) -> Bool {
   identical(now.wires, was.wires)
+    and now.is_worked == was.is_worked
     and now.vines.stems.size == was.vines.stems.size
     and every index, stem in was.vines.stems { keeps_growth(stem, now.vines.stems[index]) }
 }

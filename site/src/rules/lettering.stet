@@ -18,6 +18,8 @@ const area_middle = 330.0
 pub type Refusal = blank | too_long | no_shape(Char)
 
 pub fn spell(name: Str) -> Garden fails Refusal {
+  claim if succeeds { not result.is_worked }
+
   words: List<Text> = name.upper_ascii().words().list().map(word => "{word}")
   if words.is_empty() { fail Refusal.blank }
   for letter in words.join("").chars {
@@ -34,7 +36,7 @@ pub fn spell(name: Str) -> Garden fails Refusal {
     string_line(edit garden, line, top + F64(row) * (1.0 + line_gap) * height, height)
   }
 
-  garden
+  Garden { ..garden, is_worked: false }
 }
 
 // One line or two, whichever gives the larger letters.

@@ -351,6 +351,7 @@ pub fn Job.carry_out(self, edit garden: Garden) {
     vines: garden.vines,
     wires: garden.wires,
     ripened: 0,
+    is_worked: true,
   })
 
   // Only a snip adds anything.
@@ -394,6 +395,7 @@ pub fn Job.carry_out(self, edit garden: Garden) {
 
   // Light may now reach joints that were in the shade.
   garden.ripened = 0
+  garden.is_worked = true
 }
 
 fn snip(edit vines: Vines, cut: Place) {
