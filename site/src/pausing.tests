@@ -1,6 +1,6 @@
 // What a pause keeps, through a reload and in other tabs.
 import test_tabs { BrowserTab, becomes_true, wait }
-import ./helpers { color_at, drag, open_page, saved_svg, status, tally, twine }
+import ./helpers { color_at, drag, open_page, saved_svg, status, spell, tally, tap, twine }
 
 with test_tabs
 
@@ -17,15 +17,15 @@ fn open_paused_wreath() -> BrowserTab {
 test "a paused wreath comes back as it lay, and then ends as one that was never paused" {
   set_time_limit(120s)
   tab = open_paused_wreath()
-  picture = saved_svg(tab)
+  paused = saved_svg(tab)
   tab.reload()
   wait(30s)
-  expect status(tab) == "Paused" and saved_svg(tab) == picture
+  expect status(tab) == "Paused" and saved_svg(tab) == paused
   tab.click("Resume")
   expect becomes_true(30s, () => status(tab) == "Full grown")
   resumed = saved_svg(tab)
   for step in ["Wreath", "Finish growing"] { tab.click(step) }
-  expect saved_svg(tab) == resumed and resumed != picture
+  expect saved_svg(tab) == resumed and resumed != paused
 }
 
 test "a wire that's strung during a pause is kept, and so is Resume" {
@@ -36,4 +36,79 @@ test "a wire that's strung during a pause is kept, and so is Resume" {
   tab.click("Resume")
   tab.reload()
   expect status(tab) == "Climbing" and tally(tab).starts_with("3 wires")
+}
+
+// Every way to change the picture during a pause.
+type Change =
+  | string
+  | plant
+  | snip
+  | remove
+  | sun
+  | leaves
+  | words
+  | title
+  | frame
+  | name
+  | finish
+  | undo
+  | redo
+
+fn Change.make(self, tab: BrowserTab) {
+  match self {
+    :string => drag(tab, 100.0, 700.0, 100.0, 200.0)
+    :plant => tap_with(tab, "Shoot", 100.0, 700.0)
+    :snip => tap_with(tab, "Snip", 400.0, 625.0)
+    :remove => tap_with(tab, "Remove", 400.0, 625.0)
+    :sun => tab.type("Sun", "30")
+    :leaves => tab.type("Leaf size", "50")
+    :words => tab.type("Words", "At the top")
+    :title => tab.type("Title", "Ale")
+    :frame => tab.click("Arch")
+    :name => spell(tab, "ALE")
+    :finish => tab.click("Finish growing")
+    :undo => for step in ["Arch", "Undo"] { tab.click(step) }
+    :redo => for step in ["Arch", "Undo", "Redo"] { tab.click(step) }
+  }
+}
+
+fn tap_with(tab: BrowserTab, tool: Str, x: F64, y: F64) {
+  tab.click(tool)
+  tap(tab, x, y)
+}
+
+// All that shows of the garden.
+fn picture(tab: BrowserTab) -> (Text, Text, Text) {
+  (status(tab), tab.value("Sun"), saved_svg(tab))
+}
+
+test "whatever is done during a pause, a reload brings back just that picture, still paused" {
+  set_time_limit(120s)
+  change = each(Change.all)
+  tab = open_paused_wreath()
+
+  // The pause is from an earlier visit, so this one has saved nothing yet.
+  tab.reload()
+  before = picture(tab)
+  change.make(tab)
+  left = picture(tab)
+  expect (left == before) == (change == :undo)
+  tab.reload()
+  wait(1s)
+  expect status(tab) == "Paused" and picture(tab) == left
+}
+
+test "whichever tab pauses, and whenever, no other tab grows over the picture" {
+  set_time_limit(120s)
+  (is_planter, delay) = (each(true, false), each(0s, 2s))
+  (planter, other) = (open_page(), open_page())
+  planter.click("Wreath")
+  wait(delay)
+  (tab, bystander) = if is_planter { (planter, other) } else { (other, planter) }
+  tab.click("Pause")
+  left = picture(tab)
+  wait(15s)
+  expect picture(tab) == left and picture(bystander) == left
+  tab.reload()
+  expect status(tab) == "Paused" and picture(tab) == left
 }

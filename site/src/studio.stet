@@ -20,6 +20,9 @@ pub var is_paused = false
 pub live season = @garden.season()
 pub live label = @saved_label.value
 
+// A paused picture is always the one that a reload would bring back.
+tested claim not @is_paused or @garden == @saved_garden.value
+
 // Every tab grows a garden in the same way, so only the one that last changed it saves the growth.
 var made_last_change = false
 
