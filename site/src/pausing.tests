@@ -112,3 +112,25 @@ test "whichever tab pauses, and whenever, no other tab grows over the picture" {
   tab.reload()
   expect status(tab) == "Paused" and picture(tab) == left
 }
+
+test "pausing isn't a step of Undo, and Undo and Redo neither pause nor resume" {
+  tab = open_page()
+  tab.click("Pause")
+  expect tab.is_disabled("Undo")
+  for step in ["Wreath", "Resume", "Undo"] { tab.click(step) }
+  expect status(tab) == "Climbing" and tally(tab).starts_with("6 wires") and tab.is_disabled("Undo")
+  for step in ["Pause", "Redo"] { tab.click(step) }
+  expect status(tab) == "Paused" and tally(tab).starts_with("2 wires")
+}
+
+test "a pause clears Undo in other tabs, and any tab can change the picture or resume" {
+  (first, second) = (open_page(), open_page())
+  first.click("Wreath")
+  second.click("Pause")
+  expect first.is_disabled("Undo")
+  drag(first, 100.0, 700.0, 100.0, 200.0)
+  expect status(second) == "Paused" and tally(second) == "3 wires · 2 vines"
+  first.click("Resume")
+  wait(2s)
+  expect status(second) == "Climbing" and tally(second).ends_with("leaves")
+}

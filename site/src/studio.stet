@@ -1,4 +1,6 @@
 // The garden that's on the page, with its history and its clock.
+import format { Flat }
+import json { Json }
 import storage
 import extra/undo { History }
 import widgets/dialog
@@ -11,17 +13,27 @@ import ./rules/lettering
 import ./rules/point { Point }
 import ./rules/shears { Job }
 
-live saved_garden = storage.slot("garden", first_garden(), on.outside_change: follow_other_tab())
+// The pause is saved with the garden, so that no tab gets one without the other. It isn't part of
+// the garden, or Undo would take it back. Flat lets a garden that was saved by itself be read too.
+data Saved is Json { garden: Flat<Garden>, is_paused: Bool = false }
+
+live saved = storage.slot(
+  "garden",
+  Saved { garden: Flat(first_garden()) },
+  on.outside_change: follow_other_tab(),
+)
+
 live saved_label = storage.slot("label", Label {})
 
-pub var garden = @saved_garden.value
+pub var garden = @saved.value.garden.value
 pub var history = History<Garden>.new(max_steps: 60)
-pub var is_paused = false
+pub var is_paused = @saved.value.is_paused
 pub live season = @garden.season()
 pub live label = @saved_label.value
 
-// A paused picture is always the one that a reload would bring back.
-tested claim not @is_paused or @garden == @saved_garden.value
+// A reload would always bring back a pause, and the very picture that's paused.
+tested claim @is_paused == @saved.value.is_paused
+tested claim not @is_paused or @garden == @saved.value.garden.value
 
 // Every tab grows a garden in the same way, so only the one that last changed it saves the growth.
 var made_last_change = false
@@ -56,13 +68,14 @@ fn adjust(setting: Setting, make_change: fn(edit Garden)) {
 
 fn save() {
   @made_last_change = true
-  @saved_garden.set(@garden)
+  @saved.set(Saved { garden: Flat(@garden), is_paused: @is_paused })
 }
 
 // The history is cleared, or Undo would erase the other tab's work.
 fn follow_other_tab() {
   @made_last_change = false
-  @garden = @saved_garden.value
+  @garden = @saved.value.garden.value
+  @is_paused = @saved.value.is_paused
   @history.clear()
   @last_setting = none
 }
@@ -110,8 +123,15 @@ pub fn redo() {
   if @history.redo(edit @garden) { save() }
 }
 
-pub fn pause_or_resume() { @is_paused = not @is_paused }
-pub fn finish_growing() { @garden.finish_growing() }
+pub fn pause_or_resume() {
+  @is_paused = not @is_paused
+  save()
+}
+
+pub fn finish_growing() {
+  @garden.finish_growing()
+  if @is_paused { save() }
+}
 
 task save_growth {
   run while @season == :grown
