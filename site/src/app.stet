@@ -11,10 +11,24 @@ import ./rules/garden { Garden }
 import ./rules/shears { Job }
 import ./rules/vines { Vines }
 import ./sheet { Sheet }
+import ./studio
 
 // No handler can cut or lengthen a stem except through the functions whose claims state the rules.
 claim never uses Vines.cut_to except [Job.carry_out]
 claim never uses Vines.extend except [Garden.tick, Garden.add_wire, Job.carry_out]
+
+// A frame or a name only replaces a drawing after the answer "Replace", and has no other way in.
+claim before studio.replace_garden(_) {
+  Garden.is_drawing returned false or dialog.confirm returned true
+}
+
+claim never uses studio.change except [
+  studio.replace_garden,
+  studio.add_wire,
+  studio.plant,
+  studio.carry_out,
+  studio.adjust,
+]
 
 view Page() {
   var listener = shortcuts.Listener()

@@ -47,6 +47,10 @@ pub data Garden is Json {
 
 // Whether there's work by hand to lose. What has been removed leaves an empty wire or stem behind.
 pub fn Garden.is_drawing(self) -> Bool {
+  spec is_bare = (every wire in @wires { wire.beads.is_empty() })
+    and every stem in @vines.stems { stem.point_count() == 0 }
+  claim result == (@is_worked and not is_bare)
+
   @is_worked
     and (@wires.any(wire => not wire.beads.is_empty())
       or @vines.stems.any(stem => not stem.nodes.is_empty()))
