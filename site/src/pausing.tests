@@ -134,3 +134,13 @@ test "a pause clears Undo in other tabs, and any tab can change the picture or r
   wait(2s)
   expect status(second) == "Climbing" and tally(second).ends_with("leaves")
 }
+
+test "a garden still pauses when the browser's storage is full, and says that it isn't saved" {
+  tab = open_page()
+  tab.set_storage_full(true)
+  wait(1s)
+  tab.click("Pause")
+  paused = picture(tab)
+  wait(1s)
+  expect status(tab) == "Paused" and picture(tab) == paused and tab.screen().contains("saved")
+}
