@@ -15,8 +15,12 @@ var is_transparent = false
 
 fn save_png() {
   canvas = document.create_element("canvas")
-  painter = Painter(canvas, pixels_across, :living(studio.label.paper)) else return apologize()
-  if not @is_transparent { painter.paint_paper() }
+  painter = Painter(
+    canvas,
+    pixels_across,
+    :living(studio.label.paper),
+    has_paper: not @is_transparent,
+  ) else return apologize()
   painter.paint(scene.labeled(studio.garden, studio.label, has_rule: not @is_transparent))
   bytes = png_of(canvas) else return apologize()
   Files.download(Files.from_bytes("hops-label.png", "image/png", bytes))

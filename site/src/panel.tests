@@ -1,4 +1,5 @@
 import test_tabs { role }
+import ./art/paper { Paper }
 import ./helpers { bare_paper, color_at, open_empty, open_page, status, tally, twine }
 
 with test_tabs
@@ -58,4 +59,24 @@ test "moving the sun sets new cones, and a new leaf size grows new leaves" {
   expect tally(tab).contains("leaves") and not tally(tab).starts_with(leafy)
   for _ in 0..2 { tab.click("Undo") }
   expect tab.value("Sun") == "-40" and tally(tab).starts_with(leafy)
+}
+
+test "words have plain paper round them in the thick of the hop yard, which loses nothing" {
+  set_time_limit(120s)
+  tab = open_page()
+  for step in ["Hop yard", "Finish growing"] { tab.click(step) }
+  tab.type("Words", "At the top")
+
+  // These places are just under the title, among the leaves of the top wire.
+  places = List.filled_by(8, i => 583.0 + 5.0 * F64(i))
+  for field in ["Title", "Subtitle"] { tab.type(field, "") }
+  expect places.count(x => color_at(tab, x, 150.0) != bare_paper) >= 4
+  tab.type("Title", "█")
+  for paper in Paper.all {
+    tab.click(paper.label)
+    expect places.all(x => color_at(tab, x, 150.0) == paper.color(:paper))
+    expect places.any(x => color_at(tab, x, 170.0) != paper.color(:paper))
+  }
+
+  expect tally(tab) == "10 wires · 8 vines · 211 leaves · 42 cones"
 }

@@ -43,7 +43,6 @@ task repaint {
     @canvas is none
 
   painter = Painter(@canvas else return, @pixels_across, :living(studio.label.paper)) else return
-  painter.paint_paper()
   painter.paint(@marks)
   painter.paint(sketch())
   if hand.job is some(job) { paint_job(painter, job) }

@@ -28,12 +28,16 @@ pub data Strand { points: List<Point>, width: F64, ink: Ink, is_outlined: Bool =
 // A figure whose foot is at `at`, and which points along `angle`.
 pub data Stamp { figure: Figure, at: Point, angle: F64 = 0.0, size: F64 }
 
-// A line of text, which is centered on `at`.
+// A line of text, which is centered on `at`. Words come after all other marks, and lie in a
+// clearing where none of those show.
 pub data Words { text: Text, at: Point, size: F64, is_italic: Bool }
 
 pub fn Words.style(self) -> Literal {
   if @is_italic { "italic" } else { "normal" }
 }
+
+// The clearing is what a line this wide would cover, if it were drawn round each letter.
+pub fn Words.clearing_width(self) -> F64 { 10.0 + 0.3 * @size }
 
 pub const typeface = "'Iowan Old Style', Palatino, Georgia, 'Liberation Serif', serif"
 

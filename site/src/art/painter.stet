@@ -7,10 +7,15 @@ import ./mark { Figure, Mark, Stamp, Strand, Words, outline_width, typeface }
 import ./paper { Palette, color_in }
 
 // `scale` is how many of the canvas's pixels there are to one unit of the sheet.
-pub data Painter { pen: CanvasRenderingContext2D, palette: Palette, scale: F64 }
+pub data Painter { pen: CanvasRenderingContext2D, palette: Palette, scale: F64, has_paper: Bool }
 
-// Wipes a canvas and fits the sheet to it.
-pub fn Painter.new(canvas: HTMLCanvasElement, pixels_across: Int, palette: Palette) -> Painter? {
+// Wipes a canvas, fits the sheet to it and lays any paper.
+pub fn Painter.new(
+  canvas: HTMLCanvasElement,
+  pixels_across: Int,
+  palette: Palette,
+  has_paper: Bool = true,
+) -> Painter? {
   scale = F64(pixels_across) / sheet_width
   if canvas.width != pixels_across {
     canvas.width = pixels_across
@@ -21,12 +26,12 @@ pub fn Painter.new(canvas: HTMLCanvasElement, pixels_across: Int, palette: Palet
   pen.set_transform(scale, 0, 0, scale, 0, 0)
   pen.clear_rect(0, 0, sheet_width, sheet_height)
   pen.line_join = :round
-  Painter { pen, palette, scale }
-}
+  if has_paper {
+    pen.fill_style = color_in(palette, :paper)
+    pen.fill_rect(0, 0, sheet_width, sheet_height)
+  }
 
-pub fn Painter.paint_paper(self) {
-  @pen.fill_style = color_in(@palette, :paper)
-  @pen.fill_rect(0, 0, sheet_width, sheet_height)
+  Painter { pen, palette, scale, has_paper }
 }
 
 pub fn Painter.paint(self, marks: [Mark]) {
@@ -34,8 +39,13 @@ pub fn Painter.paint(self, marks: [Mark]) {
     match mark {
       :strand(strand) => @paint_strand(strand)
       :stamp(stamp) => @paint_stamp(stamp)
-      :words(words) => @paint_words(words)
+      :words(words) => @paint_clearing(words)
     }
+  }
+
+  // The letters come last, so that one line's clearing takes nothing from another.
+  for mark in marks {
+    if mark is :words(words) { @paint_words(words) }
   }
 }
 
@@ -75,9 +85,24 @@ fn Painter.paint_strand(self, strand: Strand) {
   @pen.stroke()
 }
 
-fn Painter.paint_words(self, words: Words) {
+fn Painter.set_type(self, words: Words) {
   @pen.font = "{words.style()} {words.size}px {typeface}"
   @pen.text_align = :center
+}
+
+// With no paper to paint it in, the clearing is rubbed out.
+fn Painter.paint_clearing(self, words: Words) {
+  @pen.save()
+  if not @has_paper { @pen.global_composite_operation = :destination_out }
+  @set_type(words)
+  @pen.line_width = words.clearing_width()
+  @pen.stroke_style = color_in(@palette, :paper)
+  @pen.stroke_text(words.text, words.at.x, words.at.y)
+  @pen.restore()
+}
+
+fn Painter.paint_words(self, words: Words) {
+  @set_type(words)
   @pen.fill_style = color_in(@palette, :lettering)
   @pen.fill_text(words.text, words.at.x, words.at.y)
 }

@@ -6,15 +6,21 @@ import ./mark { Figure, Ink, Mark, Stamp, Strand, Words, outline_width, typeface
 import ./paper { Paper }
 
 pub fn document(marks: [Mark], paper: Paper, has_background: Bool) -> Text {
-  var elements = List<Html>(), used = List<Figure>()
-  if has_background {
-    elements.push("<rect width='100%' height='100%' fill='{paper.color(:paper)}'/>")
-  }
+  lines = marks.filter_map(mark => if mark is :words(words) { words } else { none })
+  elements = lettered(artwork(marks, paper), lines, paper, has_background)
+  file: Html = """
+    <svg xmlns='http://www.w3.org/2000/svg' viewBox='0 0 {sheet_width} {sheet_height}'>{elements}</svg>
+    """
+  file.xml()
+}
 
+// All the marks but the words.
+fn artwork(marks: [Mark], paper: Paper) -> Html {
+  var elements = List<Html>(), used = List<Figure>()
   for mark in marks {
     match mark {
       :strand(strand) => elements += strand_paths(strand, paper)
-      :words(words) => elements.push(line_of_text(words, paper))
+      :words(_) => {}
       :stamp(stamp) => {
         // Each figure is written out once, just before it's first used.
         number = used.find(stamp.figure) else used.size
@@ -28,12 +34,29 @@ pub fn document(marks: [Mark], paper: Paper, has_background: Bool) -> Text {
     }
   }
 
-  file: Html = """
-    <svg xmlns='http://www.w3.org/2000/svg' viewBox='0 0 {sheet_width} {sheet_height}'
-      fill='none' stroke-linecap='round' stroke-linejoin='round'>{elements}</svg>
-    """
-  file.xml()
+  "<g fill='none' stroke-linecap='round' stroke-linejoin='round'>{elements}</g>"
 }
+
+// Puts any paper behind some artwork, and the words in front, in their clearing. With no paper, the
+// clearing is a hole in the artwork.
+fn lettered(art: Html, lines: [Words], paper: Paper, has_background: Bool) -> Html {
+  var letters = List<Html>(), clearings = List<Html>()
+  for i, words in lines {
+    letters.push(line_of_text(words, paper, "line-{i}"))
+    clearings.push("<use href='#line-{i}' stroke-width='{words.clearing_width().to_fixed(1)}'/>")
+  }
+
+  color = if has_background { paper.color(:paper) } else { "black" }
+  clearing: Html = "<g stroke='{color}' stroke-linejoin='round'>{clearings}</g>"
+  if has_background { return "{whole_sheet(color)}{art}{clearing}{letters}" }
+  """
+    <mask id='clearing' maskUnits='userSpaceOnUse' x='0' y='0' width='{sheet_width}'
+      height='{sheet_height}'>{whole_sheet("white")}{clearing}</mask>
+    <g mask='url(#clearing)'>{art}</g>{letters}
+    """
+}
+
+fn whole_sheet(color: Str) -> Html { "<rect width='100%' height='100%' fill='{color}'/>" }
 
 fn strand_paths(strand: Strand, paper: Paper) -> List<Html> {
   [first, .., last] = strand.points else return []
@@ -82,10 +105,10 @@ fn use_of(stamp: Stamp, number: Int) -> Html {
 }
 
 // A viewer would close up a run of spaces, unless it's told to preserve them.
-fn line_of_text(words: Words, paper: Paper) -> Html {
+fn line_of_text(words: Words, paper: Paper, id: Str) -> Html {
   """
-    <text x='{words.at.x}' y='{words.at.y}' text-anchor='middle' fill='{paper.color(:lettering)}'
-      font-family='{typeface}' font-size='{words.size.to_fixed(1)}'
+    <text id='{id}' x='{words.at.x}' y='{words.at.y}' text-anchor='middle'
+      fill='{paper.color(:lettering)}' font-family='{typeface}' font-size='{words.size.to_fixed(1)}'
       font-style='{words.style()}' xml:space='preserve'>{words.text}</text>
     """
 }
