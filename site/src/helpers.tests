@@ -62,3 +62,16 @@ pub fn spell(tab: BrowserTab, name: Str) {
 }
 
 pub fn is_asking(tab: BrowserTab) -> Bool { tab.is_visible("Replace your drawing?") }
+
+pub fn enter_details(tab: BrowserTab, strength: Str, volume: Str) {
+  tab.type("Strength", strength)
+  tab.type("Volume", volume)
+  tab.type("Bottled", "2027-01-08")
+}
+
+// Each line of words in an SVG.
+pub fn lines_in(file: Str) -> List<Text> {
+  file.split_text("</text>").list().filter_map(part => {
+    if part.contains("<text ") { Text(try part.cut_last('>').1) } else { none }
+  })
+}

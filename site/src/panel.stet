@@ -1,4 +1,5 @@
 // The settings beside the sheet.
+import ./art/details { Details }
 import ./art/label { Label }
 import ./art/paper { Paper }
 import ./download { Downloads }
@@ -102,6 +103,7 @@ view LabelSettings() {
       on.input={studio.set_label(Label { ..studio.label, subtitle: value })}
     />
   </label>
+  <DetailSettings/>
   <label class="setting">
     <span>"Words"</span>
     <select value={studio.garden.words_at} on.change={studio.move_words(value)}>
@@ -120,4 +122,38 @@ view LabelSettings() {
       </button>
     }
   </div>
+}
+
+view DetailSettings() {
+  live details = studio.label.details
+
+  <label class="setting">
+    <span>"Strength"</span>
+    <input
+      inputmode="decimal"
+      placeholder="% ABV"
+      aria-invalid={@details.strength_refusal() is not none}
+      value={@details.strength}
+      on.input={studio.set_details(Details { ..@details, strength: value })}
+    />
+  </label>
+  if @details.strength_refusal() is some(refusal) { <p class="danger" role="alert">{refusal}</p> }
+  <label class="setting">
+    <span>"Volume"</span>
+    <input
+      aria-invalid={@details.volume_refusal() is not none}
+      value={@details.volume}
+      on.input={studio.set_details(Details { ..@details, volume: value })}
+    />
+  </label>
+  if @details.volume_refusal() is some(refusal) { <p class="danger" role="alert">{refusal}</p> }
+  <label class="setting">
+    <span>"Bottled"</span>
+    <input
+      type="date"
+      max="9999-12-31"
+      value={@details.bottled}
+      on.input={studio.set_details(Details { ..@details, bottled: value })}
+    />
+  </label>
 }

@@ -1,6 +1,9 @@
-import test_tabs { role }
+import test_tabs { BrowserTab, role }
 import ./art/paper { Paper }
-import ./helpers { bare_paper, color_at, open_empty, open_page, status, tally, twine }
+import ./helpers {
+  bare_paper, color_at, enter_details, is_asking, lines_in, open_empty, open_page, saved_svg,
+  status, tally, twine,
+}
 
 with test_tabs
 
@@ -79,4 +82,55 @@ test "words have plain paper round them in the thick of the hop yard, which lose
   }
 
   expect tally(tab) == "10 wires · 8 vines · 211 leaves · 42 cones"
+}
+
+fn details_shown(tab: BrowserTab) -> List<Text> { lines_in(saved_svg(tab))[2..] }
+
+test "the details are saved in order, and last through a frame and a reload, in every tab" {
+  set_time_limit(120s)
+  (tab, other) = (open_page(), open_page())
+  for step in ["Wreath", "Finish growing"] { tab.click(step) }
+  enter_details(tab, "5", "500 ml")
+  expect details_shown(tab) == ["5.0% ABV · 500 ml", "Bottled 8 Jan 2027"]
+  tab.type("Volume", "")
+  left: List<Text> = ["5.0% ABV · Bottled 8 Jan 2027"]
+  expect details_shown(tab) == left
+  tab.click("Arch")
+  expect not is_asking(tab)
+  tab.reload()
+  expect details_shown(tab) == left and details_shown(other) == left
+  expect other.value("Strength") == "5" and other.value("Bottled") == "2027-01-08"
+  tab.type("Bottled", "")
+  expect details_shown(tab) == ["5.0% ABV"]
+}
+
+test "the details are painted on the sheet, and aren't a step of Undo" {
+  tab = open_page()
+  tab.click("Pause")
+  expect color_at(tab, 600.0, 750.0) == bare_paper
+  tab.type("Volume", "█")
+  expect color_at(tab, 600.0, 750.0) == "#4a2a16" and tab.is_disabled("Undo")
+}
+
+test "a refused strength or volume gets its limits, and shows on no label until it's mended" {
+  (field, refused, limits) = each(
+    ("Strength", "25.1", "from 0 to 25, with one decimal place at most"),
+    ("Strength", "5.25", "from 0 to 25, with one decimal place at most"),
+    ("Volume", "half a gallon", "up to 12 characters"),
+  )
+
+  tab = open_empty()
+  tab.type(field, refused)
+  expect tab.has_text(role(:alert), limits) and details_shown(tab).is_empty()
+  tab.type(field, "0")
+  expect tab.count(role(:alert)) == 0
+  expect details_shown(tab) == [if field == "Strength" { "0.0% ABV" } else { "0" }]
+}
+
+test "a title that was saved before there were details opens with blank ones" {
+  tab = open_empty()
+  tab.store(:local, "label", `{"title": "Porter", "subtitle": "5%", "paper": "stout"}`)
+  tab.reload()
+  expect lines_in(saved_svg(tab)) == ["Porter", "5%"]
+  for field in ["Strength", "Volume", "Bottled"] { expect tab.value(field) == "" }
 }

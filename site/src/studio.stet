@@ -4,6 +4,7 @@ import json { Json }
 import storage
 import extra/undo { History }
 import widgets/dialog
+import ./art/details { Details }
 import ./art/label { Label }
 import ./rules/cones { Sun }
 import ./rules/frames { Frame }
@@ -113,6 +114,7 @@ pub fn resize_leaves(size: LeafSize) { adjust(:leaf_size, it => it.resize_leaves
 pub fn move_words(place: WordsAt) { adjust(:words, it => it.words_at = place) }
 
 pub fn set_label(edited: Label) { @saved_label.set(edited) }
+pub fn set_details(details: Details) { set_label(Label { ..@label, details }) }
 
 pub fn undo() {
   @last_setting = none

@@ -2,34 +2,82 @@
 import json { Json }
 import ../rules/garden { WordsAt }
 import ../rules/point { Point, sheet_height, sheet_width }
+import ./details { Bottle, Details }
 import ./mark { Mark, Strand, Words }
 import ./paper { Paper }
 
 pub data Label is Json {
   title: Text = "Backyard Pale Ale",
   subtitle: Text = "grown and brewed at home",
+  details: Details = Details {},
   paper: Paper = :pale,
 }
 
-// The title's baseline, and how wide the words may be.
-table space_at(place: WordsAt) -> (F64, F64) {
-  :top    => (125.0, 1000.0)
-  :middle => (405.0, 500.0)
-  :bottom => (672.0, 1000.0)
+// The title's baseline, how wide the words may be, and whether the details may take two lines.
+table space_at(place: WordsAt) -> (F64, F64, Bool) {
+  :top    => (125.0, 1000.0, false)
+  :middle => (405.0, 500.0, true)
+  :bottom => (672.0, 1000.0, false)
 }
 
+// `drop` is how far below the title's baseline a part begins, and `largest` is its size if it fits.
+pub table Part | drop: F64 | largest: F64 {
+  title        | 0.0       | 72.0
+  subtitle     | 52.0      | 32.0
+  details      | 86.0      | 26.0
+}
+
+const line_spacing = 32.0
+
 pub fn Label.words(self, place: WordsAt) -> List<Mark> {
-  (baseline, width) = space_at(place)
-  var marks = List<Mark>()
-  for (text, drop, largest, is_italic) in [
-    (@title.trim(), 0.0, 72.0, false), (@subtitle.trim(), 52.0, 32.0, true),
-  ] {
-    if text.is_empty() { continue }
-    at = Point(sheet_width / 2.0, baseline + drop)
-    marks.push(:words(Words { text, at, size: min(largest, width / ems_in(text)), is_italic }))
+  Part.all.flat_map(part => @lines(part, place)).map(line => :words(line))
+}
+
+pub fn Label.lines(self, part: Part, place: WordsAt, bottle: Bottle? = none) -> List<Words> {
+  (baseline, width, _) = space_at(place)
+  (texts, ems) = match part {
+    :title => one_line(@title)
+    :subtitle => one_line(@subtitle)
+    :details => detail_lines(@details, place, bottle)
   }
 
-  marks
+  List.filled_by(texts.size, i => Words {
+    text: texts[i],
+    at: Point(sheet_width / 2.0, baseline + part.drop + line_spacing * F64(i)),
+    size: min(part.largest, width / ems),
+    is_italic: part == :subtitle,
+  })
+}
+
+// These two give the lines that aren't blank, and the width in ems that they need.
+fn one_line(typed: Str) -> (List<Text>, F64) {
+  text = typed.trim()
+  (if text.is_empty() { [] } else { [text] }, ems_in(text))
+}
+
+// The last bottle's number is the widest. Going by that one sets every label of a batch alike.
+fn detail_lines(details: Details, place: WordsAt, bottle: Bottle?) -> (List<Text>, F64) {
+  (_, width, may_break) = space_at(place)
+  widest = details.phrases(bottle.map(it => Bottle { ..it, number: it.out_of }))
+  var first_line = widest.size
+  if may_break and ems_when_broken(widest, first_line) * Part.details.largest > width {
+    for count in 1..widest.size {
+      if ems_when_broken(widest, count) < ems_when_broken(widest, first_line) { first_line = count }
+    }
+  }
+
+  lines = broken(details.phrases(bottle), first_line).filter(line => not line.is_empty())
+  (lines, ems_when_broken(widest, first_line))
+}
+
+// Two lines, of which the first has `count` phrases.
+fn broken(phrases: [Text], count: Int) -> [Text; 2] {
+  [phrases[..count].join(" · "), phrases[count..].join(" · ")]
+}
+
+fn ems_when_broken(phrases: [Text], count: Int) -> F64 {
+  [first, second] = broken(phrases, count)
+  max(ems_in(first), ems_in(second))
 }
 
 // A generous guess at a line's width. It can't be measured, as a saved SVG uses its reader's fonts.
