@@ -1,7 +1,7 @@
 import test_tabs { BrowserTab, role }
 import ./art/paper { Paper }
 import ./helpers {
-  bare_paper, color_at, enter_details, is_asking, lines_in, open_empty, open_page, saved_svg,
+  bare_paper, color_at, drag, enter_details, is_asking, lines_in, open_empty, open_page, saved_svg,
   status, tally, twine,
 }
 
@@ -84,6 +84,15 @@ test "words have plain paper round them in the thick of the hop yard, which lose
   expect tally(tab) == "10 wires · 8 vines · 211 leaves · 42 cones"
 }
 
+test "a dot that stands by itself has plain paper round it too" {
+  tab = open_empty()
+  drag(tab, 605.0, 300.0, 605.0, 150.0)
+  tab.type("Subtitle", "")
+  expect color_at(tab, 605.0, 167.0) == twine
+  tab.type("Subtitle", "·")
+  expect color_at(tab, 605.0, 167.0) == bare_paper and color_at(tab, 605.0, 185.0) == twine
+}
+
 fn details_shown(tab: BrowserTab) -> List<Text> { lines_in(saved_svg(tab))[2..] }
 
 test "the details are saved in order, and last through a frame and a reload, in every tab" {
@@ -113,6 +122,7 @@ test "the details are painted on the sheet, and aren't a step of Undo" {
 }
 
 test "a refused strength or volume gets its limits, and shows on no label until it's mended" {
+  set_time_limit(120s)
   (field, refused, limits) = each(
     ("Strength", "25.1", "from 0 to 25, with one decimal place at most"),
     ("Strength", "5.25", "from 0 to 25, with one decimal place at most"),

@@ -31,7 +31,7 @@ fn check_details(details: Details, place: WordsAt, bottle: Bottle) {
   for line in lines {
     expect line.size >= five_points
     expect line.at.y - 0.75 * line.size > above.at.y + 0.25 * above.size
-    expect line.at.y + 0.25 * line.size + line.clearing_width() / 2.0 < 776.5
+    expect line.at.y + 0.25 * line.size + line.clearing_widths()[0] / 2.0 < 776.5
     expect ems_in(line.text) * line.size < (if place == :middle { 501.0 } else { 1001.0 })
     above = line
   }

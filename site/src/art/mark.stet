@@ -36,8 +36,11 @@ pub fn Words.style(self) -> Literal {
   if @is_italic { "italic" } else { "normal" }
 }
 
-// The clearing is what a line this wide would cover, if it were drawn round each letter.
-pub fn Words.clearing_width(self) -> F64 { 10.0 + 0.3 * @size }
+// The clearing is what lines of these widths cover, when they're drawn round each letter. The first
+// should be enough, but a browser draws a wide line round a dot as a ring, which the others fill.
+pub fn Words.clearing_widths(self) -> List<F64> {
+  [1.0, 0.75, 0.5, 0.25].map(share => share * (10.0 + 0.3 * @size))
+}
 
 pub const typeface = "'Iowan Old Style', Palatino, Georgia, 'Liberation Serif', serif"
 

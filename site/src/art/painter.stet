@@ -95,9 +95,12 @@ fn Painter.paint_clearing(self, words: Words) {
   @pen.save()
   if not @has_paper { @pen.global_composite_operation = :destination_out }
   @set_type(words)
-  @pen.line_width = words.clearing_width()
   @pen.stroke_style = color_in(@palette, :paper)
-  @pen.stroke_text(words.text, words.at.x, words.at.y)
+  for width in words.clearing_widths() {
+    @pen.line_width = width
+    @pen.stroke_text(words.text, words.at.x, words.at.y)
+  }
+
   @pen.restore()
 }
 

@@ -43,7 +43,9 @@ fn lettered(art: Html, lines: [Words], paper: Paper, has_background: Bool) -> Ht
   var letters = List<Html>(), clearings = List<Html>()
   for i, words in lines {
     letters.push(line_of_text(words, paper, "line-{i}"))
-    clearings.push("<use href='#line-{i}' stroke-width='{words.clearing_width().to_fixed(1)}'/>")
+    for width in words.clearing_widths() {
+      clearings.push("<use href='#line-{i}' stroke-width='{width.to_fixed(1)}'/>")
+    }
   }
 
   color = if has_background { paper.color(:paper) } else { "black" }

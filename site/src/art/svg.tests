@@ -49,9 +49,10 @@ test "whatever the words are, the file is XML, and shows them as they were typed
 }
 
 test "words have a clearing of paper, or a hole in the artwork if there's no paper" {
-  words = Words { text: "Ale", at: Point(600.0, 400.0), size: 30.0, is_italic: false }
+  words = Words { text: "Ale", at: Point(600.0, 400.0), size: 33.3, is_italic: false }
   marks: List<Mark> = [:stamp(Stamp { figure: :cone, at: words.at, size: 25.0 }), :words(words)]
-  clearing = "stroke-linejoin='round'><use href='#line-0' stroke-width='19.0'/></g>"
+  lines = [20, 15, 10, 5].map(width => "<use href='#line-0' stroke-width='{width}.0'/>")
+  clearing = "stroke-linejoin='round'>{lines.join("")}</g>"
   expect document(marks, :stout, true)
     .contains("</g><g stroke='#1c1410' {clearing}<text id='line-0'")
 
