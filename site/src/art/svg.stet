@@ -15,7 +15,7 @@ pub fn document(marks: [Mark], paper: Paper, has_background: Bool) -> Text {
 }
 
 // All the marks but the words.
-fn artwork(marks: [Mark], paper: Paper) -> Html {
+pub fn artwork(marks: [Mark], paper: Paper) -> Html {
   var elements = List<Html>(), used = List<Figure>()
   for mark in marks {
     match mark {
@@ -38,13 +38,20 @@ fn artwork(marks: [Mark], paper: Paper) -> Html {
 }
 
 // Puts any paper behind some artwork, and the words in front, in their clearing. With no paper, the
-// clearing is a hole in the artwork.
-fn lettered(art: Html, lines: [Words], paper: Paper, has_background: Bool) -> Html {
+// clearing is a hole in the artwork. `scope` and `number` keep the ids of several labels apart.
+pub fn lettered(
+  art: Html,
+  lines: [Words],
+  paper: Paper,
+  has_background: Bool,
+  scope: Literal = "label",
+  number: Int = 1,
+) -> Html {
   var letters = List<Html>(), clearings = List<Html>()
   for i, words in lines {
-    letters.push(line_of_text(words, paper, "line-{i}"))
+    letters.push(line_of_text(words, paper, "{scope}-{number}-line-{i}"))
     for width in words.clearing_widths() {
-      clearings.push("<use href='#line-{i}' stroke-width='{width.to_fixed(1)}'/>")
+      clearings.push("<use href='#{scope}-{number}-line-{i}' stroke-width='{width.to_fixed(1)}'/>")
     }
   }
 
@@ -52,9 +59,9 @@ fn lettered(art: Html, lines: [Words], paper: Paper, has_background: Bool) -> Ht
   clearing: Html = "<g stroke='{color}' stroke-linejoin='round'>{clearings}</g>"
   if has_background { return "{whole_sheet(color)}{art}{clearing}{letters}" }
   """
-    <mask id='clearing' maskUnits='userSpaceOnUse' x='0' y='0' width='{sheet_width}'
+    <mask id='{scope}-{number}-clearing' maskUnits='userSpaceOnUse' x='0' y='0' width='{sheet_width}'
       height='{sheet_height}'>{whole_sheet("white")}{clearing}</mask>
-    <g mask='url(#clearing)'>{art}</g>{letters}
+    <g mask='url(#{scope}-{number}-clearing)'>{art}</g>{letters}
     """
 }
 

@@ -51,12 +51,12 @@ test "whatever the words are, the file is XML, and shows them as they were typed
 test "words have a clearing of paper, or a hole in the artwork if there's no paper" {
   words = Words { text: "Ale", at: Point(600.0, 400.0), size: 33.3, is_italic: false }
   marks: List<Mark> = [:stamp(Stamp { figure: :cone, at: words.at, size: 25.0 }), :words(words)]
-  lines = [20, 15, 10, 5].map(width => "<use href='#line-0' stroke-width='{width}.0'/>")
+  lines = [20, 15, 10, 5].map(width => "<use href='#label-1-line-0' stroke-width='{width}.0'/>")
   clearing = "stroke-linejoin='round'>{lines.join("")}</g>"
   expect document(marks, :stout, true)
-    .contains("</g><g stroke='#1c1410' {clearing}<text id='line-0'")
+    .contains("</g><g stroke='#1c1410' {clearing}<text id='label-1-line-0'")
 
   bare = document(marks, :stout, false)
   expect bare.contains("<g stroke='black' {clearing}</mask>") and not bare.contains("#1c1410")
-  expect bare.cut_text("<g mask='url(#clearing)'>").1?.contains("#cone-0") == true
+  expect bare.cut_text("<g mask='url(#label-1-clearing)'>").1?.contains("#cone-0") == true
 }
