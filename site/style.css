@@ -36,6 +36,11 @@ h1 { display: flex; align-items: center; gap: 0.5rem; margin: 0; color: #f6efd9;
 h1 svg { flex: none; color: #b5d45e }
 header p { margin: 0.2rem 0 0; color: var(--muted-foreground); font-size: 0.9rem }
 
+.setting { display: flex; align-items: center }
+.setting span { flex: 0 0 var(--name-width, 4rem) }
+.setting :is(input, select) { flex: 1; min-width: 0 }
+.setting + p { margin: 0; font-size: 0.85rem }
+
 @media (max-width: 56rem) {
   .page { grid-template: "header" auto "main" auto "panel" 1fr / minmax(0, 1fr); padding: 0.75rem }
 }

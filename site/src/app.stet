@@ -7,6 +7,7 @@ import ./bars { StatusBar, Toolbar }
 import ./commands
 import ./help { Help }
 import ./panel { Panel }
+import ./preview { Preview }
 import ./rules/garden { Garden }
 import ./rules/shears { Job }
 import ./rules/vines { Vines }
@@ -35,7 +36,11 @@ view Page() {
 
   <div
     class="page dark"
-    on.keydown={if @listener.press(event, commands.all) is some(action) { commands.run(action) }}
+    on.keydown={
+      // A key gets here from the preview if nothing in it has the focus.
+      if preview.is_open { return }
+      if @listener.press(event, commands.all) is some(action) { commands.run(action) }
+    }
   >
     <header>
       <h1><Icon name={icons.hop}/>"Hops Up the Wires"</h1>
@@ -48,6 +53,7 @@ view Page() {
     </main>
     <Panel/>
     if commands.shows_help { <Help/> }
+    if preview.is_open { <Preview/> }
     <dialog.ConfirmDialog/>
     <toasts.ToastList/>
     <tooltips.Tooltips/>

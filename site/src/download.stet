@@ -3,6 +3,7 @@ import browser
 import codec
 import icons { Icon }
 import widgets/toasts
+import ./art/mark { Mark }
 import ./art/painter { Painter }
 import ./art/scene
 import ./art/svg
@@ -11,23 +12,20 @@ import ./studio
 // This is 12 inches at the 300 dots an inch that printers ask for.
 const pixels_across = 3600
 
-var is_transparent = false
+pub var is_transparent = false
 
 fn save_png() {
-  canvas = document.create_element("canvas")
-  painter = Painter(
-    canvas,
-    pixels_across,
-    :living(studio.label.paper),
-    has_paper: not @is_transparent,
-  ) else return apologize()
-  painter.paint(scene.labeled(studio.garden, studio.label, has_rule: not @is_transparent))
-  bytes = png_of(canvas) else return apologize()
+  marks = scene.labeled(studio.garden, studio.label, has_rule: not @is_transparent)
+  bytes = png_of(marks, not @is_transparent) else return apologize()
   Files.download(Files.from_bytes("hops-label.png", "image/png", bytes))
 }
 
-// A busy browser can put off making a blob for a long time, but it makes a data URL at once.
-fn png_of(canvas: HTMLCanvasElement) -> List<u8>? {
+pub fn png_of(marks: [Mark], has_paper: Bool) -> List<u8>? {
+  canvas = document.create_element("canvas")
+  painter = try Painter(canvas, pixels_across, :living(studio.label.paper), has_paper: has_paper)
+  painter.paint(marks)
+
+  // A busy browser can put off making a blob for a long time, but it makes a data URL at once.
   address = try canvas.to_data_url("image/png").as_text()
   codec.from_base64(try address.strip_prefix("data:image/png;base64,"))
 }

@@ -75,3 +75,8 @@ pub fn lines_in(file: Str) -> List<Text> {
     if part.contains("<text ") { Text(try part.cut_last('>').1) } else { none }
   })
 }
+
+pub fn saved_page(tab: BrowserTab) -> Text {
+  tab.click("Save page")
+  (tab.downloads().last() else panic("nothing was saved")).text()
+}

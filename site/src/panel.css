@@ -19,10 +19,6 @@ h2 {
 .frames button:hover svg { background: #ffffff28 }
 .frames polyline { fill: none; stroke: var(--gold); stroke-width: 28; stroke-linecap: round }
 
-.setting { display: flex; align-items: center }
-.setting span { flex: 0 0 4rem }
-.setting :is(input, select) { flex: 1; min-width: 0 }
-
 .papers { display: flex; gap: 0.5rem; margin-top: 0.2rem }
 .papers button { flex: 1; padding-inline: 0.4rem; border: 1px solid #ffffff30 }
 .papers button[aria-pressed=true] { box-shadow: 0 0 0 2px #172118, 0 0 0 4px var(--gold) }

@@ -1,8 +1,11 @@
 // The settings beside the sheet.
+import icons { Icon }
 import ./art/details { Details }
 import ./art/label { Label }
 import ./art/paper { Paper }
 import ./download { Downloads }
+import ./entry { Entry }
+import ./preview
 import ./rules/frames { Frame }
 import ./rules/garden { WordsAt }
 import ./rules/lettering { Refusal }
@@ -32,6 +35,7 @@ pub view Panel() {
     <section>
       <h2>"Harvest"</h2>
       <Downloads/>
+      <button on.click={preview.open()}><Icon name={icons.printer}/>"Print labels"</button>
     </section>
   </aside>
 }
@@ -127,26 +131,20 @@ view LabelSettings() {
 view DetailSettings() {
   live details = studio.label.details
 
-  <label class="setting">
-    <span>"Strength"</span>
-    <input
-      inputmode="decimal"
-      placeholder="% ABV"
-      aria-invalid={@details.strength_refusal() is not none}
-      value={@details.strength}
-      on.input={studio.set_details(Details { ..@details, strength: value })}
-    />
-  </label>
-  if @details.strength_refusal() is some(refusal) { <p class="danger" role="alert">{refusal}</p> }
-  <label class="setting">
-    <span>"Volume"</span>
-    <input
-      aria-invalid={@details.volume_refusal() is not none}
-      value={@details.volume}
-      on.input={studio.set_details(Details { ..@details, volume: value })}
-    />
-  </label>
-  if @details.volume_refusal() is some(refusal) { <p class="danger" role="alert">{refusal}</p> }
+  <Entry
+    name="Strength"
+    refusal={@details.strength_refusal()}
+    inputmode="decimal"
+    placeholder="% ABV"
+    value={@details.strength}
+    on.input={studio.set_details(Details { ..@details, strength: value })}
+  />
+  <Entry
+    name="Volume"
+    refusal={@details.volume_refusal()}
+    value={@details.volume}
+    on.input={studio.set_details(Details { ..@details, volume: value })}
+  />
   <label class="setting">
     <span>"Bottled"</span>
     <input

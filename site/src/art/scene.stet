@@ -22,9 +22,14 @@ pub fn whole(garden: Garden) -> List<Mark> {
   layers.stacked(garden.wires.flat_map(wire => strung(wire)))
 }
 
-pub fn labeled(garden: Garden, printed: Label, has_rule: Bool = true) -> List<Mark> {
+pub fn unlettered(garden: Garden, has_rule: Bool) -> List<Mark> {
   var marks: List<Mark> = if has_rule { label.rule() } else { [] }
   marks.append(whole(garden))
+  marks
+}
+
+pub fn labeled(garden: Garden, printed: Label, has_rule: Bool = true) -> List<Mark> {
+  var marks = unlettered(garden, has_rule)
   marks.append(printed.words(garden.words_at))
   marks
 }

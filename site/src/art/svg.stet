@@ -38,20 +38,19 @@ pub fn artwork(marks: [Mark], paper: Paper) -> Html {
 }
 
 // Puts any paper behind some artwork, and the words in front, in their clearing. With no paper, the
-// clearing is a hole in the artwork. `scope` and `number` keep the ids of several labels apart.
+// clearing is a hole in the artwork. `number` keeps the ids of several labels apart.
 pub fn lettered(
   art: Html,
   lines: [Words],
   paper: Paper,
   has_background: Bool,
-  scope: Literal = "label",
   number: Int = 1,
 ) -> Html {
   var letters = List<Html>(), clearings = List<Html>()
   for i, words in lines {
-    letters.push(line_of_text(words, paper, "{scope}-{number}-line-{i}"))
+    letters.push(line_of_text(words, paper, "label-{number}-line-{i}"))
     for width in words.clearing_widths() {
-      clearings.push("<use href='#{scope}-{number}-line-{i}' stroke-width='{width.to_fixed(1)}'/>")
+      clearings.push("<use href='#label-{number}-line-{i}' stroke-width='{width.to_fixed(1)}'/>")
     }
   }
 
@@ -59,9 +58,9 @@ pub fn lettered(
   clearing: Html = "<g stroke='{color}' stroke-linejoin='round'>{clearings}</g>"
   if has_background { return "{whole_sheet(color)}{art}{clearing}{letters}" }
   """
-    <mask id='{scope}-{number}-clearing' maskUnits='userSpaceOnUse' x='0' y='0' width='{sheet_width}'
+    <mask id='label-{number}-clearing' maskUnits='userSpaceOnUse' x='0' y='0' width='{sheet_width}'
       height='{sheet_height}'>{whole_sheet("white")}{clearing}</mask>
-    <g mask='url(#{scope}-{number}-clearing)'>{art}</g>{letters}
+    <g mask='url(#label-{number}-clearing)'>{art}</g>{letters}
     """
 }
 

@@ -1,4 +1,4 @@
-// Draws a batch's pages as SVG. The preview, the printout and the saved file all come from here.
+// What's on a batch's pages. The preview, the printout and the saved file all come from here.
 import markup
 import ../art/details { Bottle }
 import ../art/label { Label, Part }
@@ -6,10 +6,9 @@ import ../art/mark { Words }
 import ../art/svg
 import ../rules/garden { WordsAt }
 import ../rules/point { sheet_height, sheet_width }
-import ./layout { Batch, Box, Placed, mm }
+import ./layout { Batch, Placed, mm }
 
-// All that the pages need but the garden. Each label shows whatever has the id "artwork" for that,
-// so it's only drawn once, and they can't differ.
+// All that the pages need but the garden.
 pub data Pages { batch: Batch, is_numbered: Bool, label: Label, words_at: WordsAt, has_paper: Bool }
 
 // Five points, in millimetres.
@@ -25,55 +24,63 @@ pub fn Pages.too_small(self) -> List<Part> {
   Part.all.filter(part => @lines(part, 1).any(line => line.size * scale < smallest_type))
 }
 
-// One page as a file of its own.
-pub fn Pages.file(self, page: Int, artwork: Html) -> Text {
-  @drawing(page, "saved", "<defs><g id='artwork'>{artwork}</g></defs>").xml()
+// One bottle's label. `placing` is the SVG transform that takes it, upright and in millimetres, to
+// its place on the page.
+pub data Face { key bottle: Int, placing: Text, width: F64, height: F64, lines: List<Words> }
+
+pub fn Pages.faces(self, page: Int) -> List<Face> { @batch.labels_on(page).map(it => @face(it)) }
+
+fn Pages.face(self, placed: Placed) -> Face {
+  Placed { bottle, box } = placed
+  lines = Part.all.flat_map(part => @lines(part, bottle))
+  (top, width, height) = (length(box.top), length(box.width), length(box.height))
+  if box.is_turned() {
+    placing = "translate({length(box.left + box.width)} {top}) rotate(90)"
+    Face { bottle, placing, width: height, height: width, lines }
+  } else {
+    Face { bottle, placing: "translate({length(box.left)} {top})", width, height, lines }
+  }
 }
 
-// One page at its true size. Drawings that share a document each need their own `scope` or page.
-pub fn Pages.drawing(self, page: Int, scope: Literal, definitions: Html = "") -> Html {
-  (width, height) = (length(@batch.page_size.width), length(@batch.page_size.height))
+// In SVG's notation for a path.
+pub fn Pages.cut_marks(self, page: Int) -> Text {
+  @batch.cut_marks(page)
+    .map(it => "M{length(it.left)} {length(it.top)}l{length(it.width)} {length(it.height)}")
+    .join("")
+}
+
+pub const cut_mark_width = 0.2
+
+pub fn Pages.size(self) -> (F64, F64) {
+  (length(@batch.page_size.width), length(@batch.page_size.height))
+}
+
+// One page as an SVG file of its true size. All its labels show the one drawing of the garden.
+pub fn Pages.file(self, page: Int, artwork: Html) -> Text {
+  (width, height) = @size()
   white: Html = if @has_paper { "<rect width='100%' height='100%' fill='white'/>" } else { "" }
-  labels = @batch.labels_on(page).map(it => @label_at(it, scope))
-  marks = @batch.cut_marks(page).map(cut_mark)
-  """
+  labels = @faces(page).map(face => @drawing_of(face))
+  file: Html = """
     <svg xmlns='http://www.w3.org/2000/svg' width='{width}mm' height='{height}mm'
-      viewBox='0 0 {width} {height}'>{definitions}{white}{labels}
-      <g stroke='black' stroke-width='0.2'>{marks}</g></svg>
+      viewBox='0 0 {width} {height}'><defs><g id='artwork'>{artwork}</g></defs>{white}{labels}
+      <path d='{@cut_marks(page)}' stroke='black' stroke-width='{cut_mark_width}'/></svg>
     """
+  file.xml()
 }
 
 // The inner <svg> crops any growth that strays off the sheet.
-fn Pages.label_at(self, placed: Placed, scope: Literal) -> Html {
-  box = placed.box
-  (placing, width, height) = if box.is_turned() {
-    (
-      "translate({length(box.left + box.width)} {length(box.top)}) rotate(90)",
-      box.height,
-      box.width,
-    )
-  } else {
-    ("translate({length(box.left)} {length(box.top)})", box.width, box.height)
-  }
-
-  lines = Part.all.flat_map(part => @lines(part, placed.bottle))
+fn Pages.drawing_of(self, face: Face) -> Html {
   picture = svg.lettered(
     "<use href='#artwork'/>",
-    lines,
+    face.lines,
     @label.paper,
     @has_paper,
-    scope: scope,
-    number: placed.bottle,
+    number: face.bottle,
   )
   """
-    <g transform='{placing}'><svg width='{length(width)}' height='{length(height)}'
+    <g transform='{face.placing}'><svg width='{face.width}' height='{face.height}'
       viewBox='0 0 {sheet_width} {sheet_height}'>{picture}</svg></g>
     """
-}
-
-fn cut_mark(mark: Box) -> Html {
-  (right, bottom) = (mark.left + mark.width, mark.top + mark.height)
-  "<line x1='{length(mark.left)}' y1='{length(mark.top)}' x2='{length(right)}' y2='{length(bottom)}'/>"
 }
 
 // In millimetres, to the nearest thousandth.

@@ -21,8 +21,7 @@ test "a short page of turned labels is saved at its true size" {
   expect file.split_text("<svg width='90' height='60'").list().size == 4
   expect lines_in(file).filter(it => it.starts_with("No."))
     == ["No. 46 of 48", "No. 47 of 48", "No. 48 of 48"]
-  expect file.contains("<line x1='12' y1='4' x2='12' y2='9'/>")
-  expect file.contains("<line x1='201' y1='100.5' x2='206' y2='100.5'/>")
+  expect file.contains("d='M12 4l0 5M12 288l0 5M72 4l0 5") and file.contains("M201 100.5l5 0'")
 }
 
 test "an upright label is saved on a Letter page" {
@@ -48,7 +47,7 @@ test "each bottle has one label, and they're all the same but for their numbers"
       number = labels.size + 1
       expect part.contains("No. {number} of 120</text>")
       label = part.cut_text("</svg>").0
-      labels.push(label.replace("No. {number} of", "No. of").replace("saved-{number}-", "saved-"))
+      labels.push(label.replace("No. {number} of", "No. of").replace("label-{number}-", "label-"))
     }
   }
 
