@@ -44,3 +44,29 @@ header p { margin: 0.2rem 0 0; color: var(--muted-foreground); font-size: 0.9rem
 @media (max-width: 56rem) {
   .page { grid-template: "header" auto "main" auto "panel" 1fr / minmax(0, 1fr); padding: 0.75rem }
 }
+
+/* While the preview is open, its pages are all that's printed, each on its own piece of paper. */
+.printout { display: none }
+
+@page a4 { size: 210mm 297mm; margin: 0 }
+@page letter { size: 215.9mm 279.4mm; margin: 0 }
+
+@media print {
+  :root:has(.printable), body:has(> .printable), .printable {
+    display: block;
+    min-height: 0;
+    margin: 0;
+    padding: 0;
+    background: white;
+    color-scheme: light;
+  }
+
+  .printable > :not(.printout), .printable ~ * { display: none }
+  .printout { display: block }
+
+  /* Each is cut a little short, or rounding could spill it onto a blank page. */
+  .printout.a4 > div { page: a4; width: 210mm; height: 296mm }
+  .printout.letter > div { page: letter; width: 215.9mm; height: 278.4mm }
+  .printout > div { overflow: hidden; break-inside: avoid }
+  .printout > div + div { break-before: page }
+}

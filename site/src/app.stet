@@ -36,6 +36,7 @@ view Page() {
 
   <div
     class="page dark"
+    class.printable={not preview.is_refused}
     on.keydown={
       // A key gets here from the preview if nothing in it has the focus.
       if preview.is_open { return }

@@ -16,13 +16,13 @@ pub var is_transparent = false
 
 fn save_png() {
   marks = scene.labeled(studio.garden, studio.label, has_rule: not @is_transparent)
-  bytes = png_of(marks, not @is_transparent) else return apologize()
+  bytes = png_of(marks, pixels_across, not @is_transparent) else return apologize()
   Files.download(Files.from_bytes("hops-label.png", "image/png", bytes))
 }
 
-pub fn png_of(marks: [Mark], has_paper: Bool) -> List<u8>? {
+pub fn png_of(marks: [Mark], width: Int, has_paper: Bool) -> List<u8>? {
   canvas = document.create_element("canvas")
-  painter = try Painter(canvas, pixels_across, :living(studio.label.paper), has_paper: has_paper)
+  painter = try Painter(canvas, width, :living(studio.label.paper), has_paper: has_paper)
   painter.paint(marks)
 
   // A busy browser can put off making a blob for a long time, but it makes a data URL at once.

@@ -37,25 +37,26 @@ pub view PageView(pages: Pages, page: Int, artwork: ObjectUrl?, scope: Literal) 
 view Lettering(pages: Pages, face: Face, scope: Literal) {
   paper = pages.label.paper
 
-  <g stroke={if pages.has_paper { paper.color(:paper) } else { "white" }} stroke-linejoin="round">
+  <g stroke={if pages.has_paper { paper.color(:paper) } else { "white" }} stroke-linejoin="round" fill="none">
     for i, line in face.lines key i {
       for n, width in line.clearing_widths() key n {
         <use href="#{scope}-{face.bottle}-{i}" stroke-width={width}/>
       }
     }
   </g>
-  for i, line in face.lines key i {
-    <text
-      id="{scope}-{face.bottle}-{i}"
-      x={line.at.x}
-      y={line.at.y}
-      text-anchor="middle"
-      fill={paper.color(:lettering)}
-      font-family={typeface}
-      font-size={line.size}
-      font-style={line.style()}
-    >
-      {line.text}
-    </text>
-  }
+  <g fill={paper.color(:lettering)}>
+    for i, line in face.lines key i {
+      <text
+        id="{scope}-{face.bottle}-{i}"
+        x={line.at.x}
+        y={line.at.y}
+        text-anchor="middle"
+        font-family={typeface}
+        font-size={line.size}
+        font-style={line.style()}
+      >
+        {line.text}
+      </text>
+    }
+  </g>
 }

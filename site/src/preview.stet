@@ -57,17 +57,20 @@ live refused_details: List<Text> = match @snapshot?.label.details {
   none => []
 }
 
-live is_refused = @pages is none or not @refused_details.is_empty()
+pub live is_refused = @pages is none or not @refused_details.is_empty()
 
 // On the screen and in print, the labels share one PNG of the garden. A browser would take too long
 // to draw every leaf again for each of them.
 var artwork_address: ObjectUrl? = none
 
-task paint_artwork {
-  run while @is_open
-  restart on studio.label.paper
+// This is about 450 dots an inch. Any more would only slow the printer.
+const pixels_per_mm = 18
 
-  bytes = download.png_of(@artwork, false) else return apologize()
+task paint_artwork {
+  restart on studio.label.paper, @pages?.batch.label_width
+
+  width = @pages?.batch.label_width else return
+  bytes = download.png_of(@artwork, width * pixels_per_mm, false) else return apologize()
   address = URL.create_object_url(Blob([Uint8Array(bytes)], type: "image/png"))
   on_exit(() => {
     @artwork_address = none
@@ -84,6 +87,14 @@ task paint_artwork {
 
 fn apologize() {
   toasts.show("This browser couldn't draw the garden on the labels. Try Save page.", kind: :error)
+}
+
+action print_pages() {
+  skip if running
+
+  await until @artwork_address is not none or @is_refused
+  await next_draw()
+  if not @is_refused { Window.print() }
 }
 
 fn save_page() {
@@ -108,14 +119,28 @@ pub view Preview() {
         }
       </div>
       <div class="row">
+        <button class="primary" disabled={@is_refused} on.click={print_pages()}>
+          <Icon name={icons.printer}/>"Print"
+        </button>
         <button disabled={@is_refused} on.click={save_page()}>"Save page"</button>
         <button class="ghost" on.click={close()}>"Close"</button>
       </div>
+      <p class="muted">"For labels of their true size, print at a scale of 100%."</p>
     </div>
     <div class="shown">
       if @pages is some(pages) { <ShownPage pages={pages}/> }
     </div>
   </dialog.Dialog>
+  if @pages is some(pages) and not @is_refused { <Printout pages={pages}/> }
+}
+
+// This only shows on paper. It's kept ready, so that the browser's own Print command works too.
+view Printout(pages: Pages) {
+  <div class="printout {pages.batch.page_size.name}">
+    for page in 0..pages.batch.page_count() {
+      <div><PageView pages={pages} page={page} artwork={@artwork_address} scope="printed"/></div>
+    }
+  </div>
 }
 
 fn summarize(batch: Batch) -> Text {

@@ -17,6 +17,10 @@ fn summary(tab: BrowserTab) -> Text { tab.texts(css(".summary")).join("") }
 fn numbers(lines: [Text]) -> List<Text> { lines.filter(it => it.contains("No. ")) }
 fn numbers_shown(tab: BrowserTab) -> List<Text> { numbers(tab.texts(css("dialog text"))) }
 
+fn enabled_buttons(tab: BrowserTab) -> Int {
+  ["Print", "Save page"].count(it => tab.is_enabled(it))
+}
+
 fn settings_shown(tab: BrowserTab) -> (Text, Text, Text, Bool) {
   (
     tab.value("Bottles"),
@@ -82,7 +86,7 @@ test "words that are too small are named, and don't stop the work" {
   tab.type("Label width", "66")
   expect tab.texts(css("dialog .warning"))
     == ["The subtitle would print too small, at under 5 points."]
-  expect tab.is_enabled("Save page")
+  expect enabled_buttons(tab) == 2
   tab.type("Label width", "67")
   expect tab.count(css("dialog .warning")) == 0
 }
@@ -99,9 +103,9 @@ test "a setting outside its limits gets them, and disables the buttons until it'
     ("Label width", "191", "40 to 190", "190"),
   ] {
     tab.type(field, refused)
-    expect tab.has_text(role(:alert), limits) and tab.is_disabled("Save page")
+    expect tab.has_text(role(:alert), limits) and enabled_buttons(tab) == 0
     tab.type(field, mended)
-    expect tab.count(role(:alert)) == 0 and tab.is_enabled("Save page")
+    expect tab.count(role(:alert)) == 0 and enabled_buttons(tab) == 2
   }
 
   expect summary(tab) == "200 labels on 100 pages, 2 to a page"
@@ -118,12 +122,12 @@ test "so does a refused detail, which shows on no label" {
   tab = open_empty()
   tab.type(field, refused)
   tab.click("Print labels")
-  expect tab.has_text(css("dialog [role=alert]"), limits) and tab.is_disabled("Save page")
+  expect tab.has_text(css("dialog [role=alert]"), limits) and enabled_buttons(tab) == 0
   expect tab.count(css("dialog text")) == 2 * 9
   tab.click("Close")
   tab.type(field, "0")
   tab.click("Print labels")
-  expect tab.is_enabled("Save page") and tab.count(css("dialog text")) == 3 * 9
+  expect enabled_buttons(tab) == 2 and tab.count(css("dialog text")) == 3 * 9
 }
 
 test "the preview keeps a wreath as it lay, and the wreath grows on as any other" {
@@ -201,6 +205,19 @@ test "the pages leave out the paper and its rule when the other pictures do" {
   expect tab.count(css("dialog [fill='#1c1410'], dialog [stroke='#1c1410']")) == 0
   expect not saved_page(tab).contains("#1c1410")
     and not saved_page(tab).contains("stroke='#ecd29a'")
+}
+
+test "the printout has every bottle once, and one picture of the garden, and nothing else" {
+  set_time_limit(120s)
+  tab = open_batch("48")
+  expect not tab.is_visible(css(".printout"))
+  tab.set_printing(true)
+  expect tab.count(css(".printout .paper")) == 6
+  expect numbers(tab.texts(css("text"))) == List.filled_by(48, i => "No. {i + 1} of 48")
+  address = tab.attribute(css(".printout > :first-child g:first-of-type > .label img"), "src")
+    else panic("no garden")
+  expect tab.count(css(".printout img[src='{address}']")) == 48
+  for part in ["dialog", "header", "main", "aside"] { expect not tab.is_visible(css(part)) }
 }
 
 test "the preview fits a phone" {
