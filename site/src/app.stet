@@ -39,7 +39,7 @@ view Page() {
     class.printable={not preview.is_refused}
     on.keydown={
       // A key gets here from the preview if nothing in it has the focus.
-      if preview.is_open { return }
+      if preview.is_open { return preview.hear_key(event) }
       if @listener.press(event, commands.all) is some(action) { commands.run(action) }
     }
   >

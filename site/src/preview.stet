@@ -35,6 +35,14 @@ pub fn open() {
 
 fn close() { @snapshot = none }
 
+// A browser takes the keys for Undo to mean the last field that was typed in, wherever the focus
+// is.
+pub fn hear_key(event: KeyEvent) {
+  if (event.ctrl or event.meta) and event.key is "z" | "Z" and not event.in_text_field {
+    event.prevent_default()
+  }
+}
+
 live artwork =
   scene.unlettered(@snapshot?.garden else Garden {}, has_rule: not download.is_transparent)
 
@@ -103,7 +111,12 @@ fn save_page() {
 }
 
 pub view Preview() {
-  <dialog.Dialog class="preview" aria-label="Labels for a batch" on.close={close()}>
+  <dialog.Dialog
+    class="preview"
+    aria-label="Labels for a batch"
+    on.close={close()}
+    on.keydown={hear_key(event)}
+  >
     <div class="choices">
       <h2>"Labels for a batch"</h2>
       <SettingFields/>

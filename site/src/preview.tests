@@ -167,6 +167,15 @@ test "the garden's keys do nothing, even once the button that had the focus is d
   expect tally(tab).starts_with("6 wires") and tab.is_disabled("Undo")
 }
 
+test "the keys for Undo don't take back a setting, once the focus has left its field" {
+  tab = open_empty()
+  tab.click("Print labels")
+  tab.type("Bottles", "48")
+  tab.click(each("Save page", "Next page"))
+  for _ in 0..2 { tab.press("ctrl+z") }
+  expect tab.value("Bottles") == "48"
+}
+
 test "another tab changes the preview's paper and settings, but not its picture" {
   set_time_limit(120s)
   (tab, other) = (open_page(), open_page())
