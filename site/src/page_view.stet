@@ -37,7 +37,11 @@ pub view PageView(pages: Pages, page: Int, artwork: ObjectUrl?, scope: Literal) 
 view Lettering(pages: Pages, face: Face, scope: Literal) {
   paper = pages.label.paper
 
-  <g stroke={if pages.has_paper { paper.color(:paper) } else { "white" }} stroke-linejoin="round" fill="none">
+  <g
+    stroke={if pages.has_paper { paper.color(:paper) } else { "white" }}
+    stroke-linejoin="round"
+    fill="none"
+  >
     for i, line in face.lines key i {
       for n, width in line.clearing_widths() key n {
         <use href="#{scope}-{face.bottle}-{i}" stroke-width={width}/>

@@ -28,12 +28,19 @@ live settings = @saved_settings.value
 
 pub live is_open = @snapshot is not none
 
+// Every change that a person makes to the garden ends in `studio.save`.
 pub fn open() {
+  claim never uses studio.save
+
   @snapshot = Snapshot { garden: studio.garden, label: studio.label }
   @chosen_page = 0
 }
 
-fn close() { @snapshot = none }
+fn close() {
+  claim never uses studio.save
+
+  @snapshot = none
+}
 
 // A browser takes the keys for Undo to mean the last field that was typed in, wherever the focus
 // is.
@@ -100,12 +107,16 @@ fn apologize() {
 action print_pages() {
   skip if running
 
+  claim never uses studio.save
+
   await until @artwork_address is not none or @is_refused
   await next_draw()
   if not @is_refused { Window.print() }
 }
 
 fn save_page() {
+  claim never uses studio.save
+
   text = (@pages else return).file(@shown_page, svg.artwork(@artwork, studio.label.paper))
   Files.download(File([text], "hops-labels-page-{@shown_page + 1}.svg", type: "image/svg+xml"))
 }
