@@ -20,7 +20,7 @@ HELPERS = """
     for (const kind of ['input', 'change']) field.dispatchEvent(new Event(kind, {bubbles: true}))
   }
   window.pressPrint = () => new Promise(done => {
-    window.print = () => done([...document.querySelectorAll('.printout img')].length)
+    window.print = () => done([...document.querySelectorAll('.printout img')].filter(it => it.naturalWidth).length)
     press('Print')
   })
 """

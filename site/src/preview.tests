@@ -21,6 +21,13 @@ fn enabled_buttons(tab: BrowserTab) -> Int {
   ["Print", "Save page"].count(it => tab.is_enabled(it))
 }
 
+// The address of the garden's PNG, which takes a moment to load.
+fn artwork_shown(tab: BrowserTab) -> Text {
+  image = css("dialog .paper > g:first-of-type img")
+  expect becomes_true(30s, () => tab.count(image) == 1)
+  tab.attribute(image, "src") else panic("the image has no address")
+}
+
 fn settings_shown(tab: BrowserTab) -> (Text, Text, Text, Bool) {
   (
     tab.value("Bottles"),
@@ -181,14 +188,14 @@ test "another tab changes the preview's paper and settings, but not its picture"
   (tab, other) = (open_page(), open_page())
   for step in ["Wreath", "Finish growing", "Print labels"] { tab.click(step) }
   tab.type("Bottles", "1")
-  (first, image) = (saved_page(tab), tab.attribute(css("dialog img"), "src"))
+  (first, image) = (saved_page(tab), artwork_shown(tab))
   other.click("Empty")
   other.type("Title", "Porter")
   expect saved_page(tab) == first
 
   other.click("Stout")
   expect saved_page(tab).contains("fill='#1c1410'") and saved_page(tab).contains("#cone-")
-  expect tab.attribute(css("dialog img"), "src") != image
+  expect artwork_shown(tab) != image
   other.click("Print labels")
   other.type("Bottles", "10")
   expect summary(tab) == "10 labels on 2 pages, 9 to a page"
@@ -220,11 +227,10 @@ test "the printout has every bottle once, and one picture of the garden, and not
   set_time_limit(120s)
   tab = open_batch("48")
   expect not tab.is_visible(css(".printout"))
+  address = artwork_shown(tab)
   tab.set_printing(true)
   expect tab.count(css(".printout .paper")) == 6
   expect numbers(tab.texts(css("text"))) == List.filled_by(48, i => "No. {i + 1} of 48")
-  address = tab.attribute(css(".printout > :first-child g:first-of-type > .label img"), "src")
-    else panic("no garden")
   expect tab.count(css(".printout img[src='{address}']")) == 48
   for part in ["dialog", "header", "main", "aside"] { expect not tab.is_visible(css(part)) }
 }
