@@ -39,7 +39,29 @@ test "whichever way a wire runs, each turn of its vine is painted over it and th
   garden.add_wire(if is_reversed { wire.reversed() } else { wire })
   garden.plant([middle - along * 40.0, middle - along * 7.0], vigor: 0)
   while garden.vines.stems[0].tip is :searching(_) | :winding { garden.tick() }
+  expect_right_screw(garden, middle, along)
+}
 
+test "a vine that's flipped, before, while or after it winds, is painted as the same screw" (
+  degrees: u16,
+  is_reversed: Bool,
+  ticks: u8,
+) {
+  (middle, along) = (Point(500.0, 400.0), toward(F64(degrees).to_radians()))
+  wire: List<Point> = [middle, middle + along * 250.0]
+  var garden = Garden {}
+  garden.add_wire(if is_reversed { wire.reversed() } else { wire })
+  garden.plant([middle - along * 40.0, middle - along * 7.0], vigor: 0)
+  for _ in 0..ticks {
+    if garden.vines.stems[0].tip is :searching(_) | :winding { garden.tick() }
+  }
+
+  garden.flip()
+  while garden.vines.stems[0].tip is :searching(_) | :winding { garden.tick() }
+  expect_right_screw(garden, Point(700.0, 400.0), Point(-along.x, along.y))
+}
+
+fn expect_right_screw(garden: Garden, middle: Point, along: Point) {
   // This goes by the marks alone: how far along the wire each crossing is, and which way it goes.
   var crossings = List<(F64, Bool)>(), is_over_wire = false
   for mark in whole(garden) {
@@ -180,4 +202,38 @@ test "Remove parts the picture into its preview and what stays" {
   expect bine_length(after + going).is_near(bine_length(before) + sprouted, 1e-6)
   (had, has) = (leaves_and_cones(before), leaves_and_cones(after + going))
   expect had.size == has.size and had.all(mark => has.has(mark))
+}
+
+fn stamps(garden: Garden) -> List<Stamp> {
+  whole(garden).filter_map(mark => if mark is :stamp(stamp) { stamp } else { none })
+}
+
+// Leaves and cones hang on these.
+fn stalks(garden: Garden) -> List<Point> {
+  whole(garden).flat_map(mark => {
+    :strand(strand) = mark else return []
+    if strand.is_outlined and strand.width > 1.0 { [] } else { strand.points }
+  })
+}
+
+test "at any age, a flip draws each leaf, cone and bud opposite, with its size and its color" {
+  var garden = Frame.hop_yard.planted()
+  while garden.is_growing() {
+    for _ in 0..45 { garden.tick() }
+    var flipped = copy garden
+    flipped.flip()
+    (before, after) = (stamps(garden), stamps(flipped))
+    expect before.map(it => (it.figure, it.size)) == after.map(it => (it.figure, it.size))
+    for i, was in before {
+      expect after[i].at.distance(Point(1200.0 - was.at.x, was.at.y)) < 1e-6
+      if was.figure is :peg { continue }
+      expect toward(after[i].angle).distance(Point(-was.angle.cos(), was.angle.sin())) < 1e-6
+    }
+
+    (had, has) = (stalks(garden), stalks(flipped))
+    expect had.size == has.size
+    for i, was in had { expect has[i].distance(Point(1200.0 - was.x, was.y)) < 1e-6 }
+  }
+
+  expect stamps(garden).any(it => it.figure is :cone)
 }

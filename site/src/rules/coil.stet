@@ -74,6 +74,10 @@ pub fn Grip.position(self, wire: Wire) -> Point {
   wire.beads[@bead] + right_of(wire, @bead, @way) * (radius * F64(@rightward()) / 100.0)
 }
 
+// In a mirror, a vine would wind the wrong way. So a flip takes it half a turn round its wire,
+// which changes front for back as well as left for right, and leaves it the same screw.
+pub fn Grip.flipped(self) -> Grip { Grip { ..self, hour: (@hour + 6) % 12 } }
+
 // Right and left are the vine's own, which makes the coil the same screw whichever way it travels.
 fn right_of(wire: Wire, bead: Size, way: Way) -> Point {
   (wire.direction_at(bead) * F64(way.step)).turned_right()

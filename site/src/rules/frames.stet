@@ -1,7 +1,7 @@
 // Frames that come ready strung and planted.
 import ./garden { Garden, WordsAt }
 import ./path { curve }
-import ./point { Point, sheet_width, toward }
+import ./point { Point, toward }
 
 pub table Frame | label: Str | words_at: WordsAt {
   wreath        | "Wreath"   | :middle
@@ -35,7 +35,7 @@ pub fn Frame.planted(self) -> Garden {
   Garden { ..garden, is_worked: false }
 }
 
-fn mirrored(points: [Point]) -> List<Point> { points.map(it => Point(sheet_width - it.x, it.y)) }
+fn mirrored(points: [Point]) -> List<Point> { points.map(it => it.flipped()) }
 
 // Part of a circle, between two angles in degrees.
 fn arc(middle: Point, radius: F64, from: Int, to: Int) -> List<Point> {

@@ -136,6 +136,13 @@ pub fn Garden.resize_leaves(edit self, size: LeafSize) {
   @vines.shed_leaves()
 }
 
+// Turns the garden left to right. The sun goes too, so the cones keep the light that they had.
+pub fn Garden.flip(edit self) {
+  @wires = @wires.map(wire => wire.flipped())
+  @vines.flip()
+  @sun = -@sun
+}
+
 pub type Season = climbing | ripening | grown
 
 pub fn Garden.season(self) -> Season {

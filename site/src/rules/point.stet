@@ -39,6 +39,13 @@ pub fn Point.kept_on_sheet(self) -> Point {
   Point(@x.clamp(0.0, sheet_width), @y.clamp(0.0, sheet_height))
 }
 
+// The matching place on the other side of the sheet.
+pub fn Point.flipped(self) -> Point { Point(sheet_width - @x, @y) }
+
+// It isn't brought back within one turn, or a leaf that's between two angles could swing the long
+// way round.
+pub fn flipped_angle(angle: F64) -> F64 { pi - angle }
+
 // The shortest turn from one angle to another, which is positive if it's clockwise.
 pub fn turn_between(from: F64, to: F64) -> F64 { (to - from + pi).floor_mod(tau) - pi }
 

@@ -1,7 +1,7 @@
 // One unbranched length of vine.
 import json { Json }
 import ./coil { Grip }
-import ./point { Point, up }
+import ./point { Point, flipped_angle, up }
 import ./sweep { Sweep }
 
 // A leaf opens at `first_angle`, and turns to `angle` as it grows. `born` is by the garden's clock.
@@ -143,4 +143,31 @@ pub fn Stem.cut_to(self, size: Size) -> Stem {
   if size >= @point_count() { return self }
   nodes = @nodes + @feeler().map(at => Node { at })
   Stem { ..self, nodes: nodes[..size], tip: :resting, leafed: min(@leafed, size) }
+}
+
+// The same stem on the other side of the sheet, with all that grows on it.
+pub fn Stem.flipped(self) -> Stem {
+  Stem { ..self, nodes: @nodes.map(node => node.flipped()), tip: @tip.flipped() }
+}
+
+// The leaves keep their order, which their colors go by.
+fn Node.flipped(self) -> Node {
+  Node {
+    at: @at.flipped(),
+    grip: @grip?.flipped(),
+    leaves: @leaves.map(leaf => leaf.flipped()),
+    bunch: @bunch.map(bunch => Bunch { ..bunch, at: bunch.at.flipped() }),
+  }
+}
+
+fn Leaf.flipped(self) -> Leaf {
+  Leaf { ..self, first_angle: flipped_angle(@first_angle), angle: flipped_angle(@angle) }
+}
+
+fn Tip.flipped(self) -> Tip {
+  match self {
+    :searching(search) => :searching(Search { ..search, sweep: search.sweep.flipped() })
+    :dozing(sweep) => :dozing(sweep.flipped())
+    :winding | :curling(_) | :resting => self
+  }
 }

@@ -3,9 +3,10 @@
 // The soft end of a stem is its feeler, which swings from side to side. It's tested against the
 // wires in every pose that it takes.
 import json { Json }
+import math { pi, tau }
 import ./coil { Grip }
 import ./path { spacing }
-import ./point { Point, toward }
+import ./point { Point, flipped_angle, toward }
 import ./wire { Wire }
 
 // A feeler touches a bead that's this close. That's enough that no wire can slip between two poses.
@@ -39,6 +40,16 @@ pub fn Sweep.feeler(self, root: Point) -> List<Point> {
   }
 
   feeler
+}
+
+// Half a cycle on, a feeler leans as far to the other side, and is swinging the other way.
+pub fn Sweep.flipped(self) -> Sweep {
+  Sweep {
+    ..self,
+    heading: flipped_angle(@heading),
+    swing: (@swing + pi).floor_mod(tau),
+    leaving: @leaving?.flipped(),
+  }
 }
 
 // A place on a wire that a tip could take hold of.

@@ -114,6 +114,8 @@ pub fn Vines.shed_leaves(edit self) {
   })
 }
 
+pub fn Vines.flip(edit self) { @stems = @stems.map(stem => stem.flipped()) }
+
 // The first stem of the plant that a stem is part of.
 pub spec fn root_of(stems: [Stem], stem: Int) -> Int {
   decreases stem

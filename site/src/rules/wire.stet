@@ -8,6 +8,8 @@ pub data Wire is Json { beads: List<Point> }
 
 pub fn Wire.along(points: [Point]) -> Wire { Wire { beads: path.evened(points) } }
 
+pub fn Wire.flipped(self) -> Wire { Wire { beads: @beads.map(bead => bead.flipped()) } }
+
 // Which way the wire runs at a bead. It looks a little to each side, so that a vine rounds a
 // corner smoothly.
 pub fn Wire.direction_at(self, bead: Int) -> Point {
