@@ -40,7 +40,10 @@ view Page() {
     on.keydown={
       // A key gets here from the preview if nothing in it has the focus.
       if preview.is_open { return preview.hear_key(event) }
-      if @listener.press(event, commands.all) is some(action) { commands.run(action) }
+      action = @listener.press(event, commands.all) else return
+
+      // A held key would flip to and fro, and push all else out of the history.
+      if not (action == :flip and event.repeat) { commands.run(action) }
     }
   >
     <header>

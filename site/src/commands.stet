@@ -3,7 +3,7 @@ import widgets/shortcuts { Command, Keys }
 import ./hand { Tool }
 import ./studio
 
-pub type Action = pick_up(Tool) | undo | redo | pause | finish | cancel | help
+pub type Action = pick_up(Tool) | undo | redo | pause | finish | flip | cancel | help
 
 pub var shows_help = false
 
@@ -18,6 +18,7 @@ pub live all = [
   command(:redo, "Redo", "mod+shift+z"),
   command(:pause, if studio.is_paused { "Resume" } else { "Pause" }, "p"),
   command(:finish, "Finish growing", "f"),
+  command(:flip, "Flip", "m"),
   command(:cancel, "Drop a stroke", "escape"),
   command(:help, "Help", "?"),
 ]
@@ -29,6 +30,7 @@ pub fn run(action: Action) {
     :redo => studio.redo()
     :pause => studio.pause_or_resume()
     :finish => studio.finish_growing()
+    :flip => studio.flip()
     :cancel => hand.cancel()
     :help => @shows_help = true
   }

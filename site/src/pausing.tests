@@ -51,6 +51,7 @@ type Change =
   | frame
   | name
   | finish
+  | flip
   | undo
   | redo
 
@@ -67,6 +68,7 @@ fn Change.make(self, tab: BrowserTab) {
     :frame => tab.click("Arch")
     :name => spell(tab, "ALE")
     :finish => tab.click("Finish growing")
+    :flip => tab.click("Flip")
     :undo => for step in ["Arch", "Undo"] { tab.click(step) }
     :redo => for step in ["Arch", "Undo", "Redo"] { tab.click(step) }
   }

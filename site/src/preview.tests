@@ -164,7 +164,7 @@ test "the garden's keys do nothing, even once the button that had the focus is d
   for _ in 0..2 {
     tab.click("Next page")
     wait(1s)
-    for key in ["ctrl+z", "p", "f", "3", "?"] { tab.press(key) }
+    for key in ["ctrl+z", "p", "f", "m", "3", "?"] { tab.press(key) }
   }
 
   tab.press("escape")

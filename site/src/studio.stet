@@ -113,6 +113,15 @@ pub fn move_sun(sun: Sun) { adjust(:sun, it => it.move_sun(sun)) }
 pub fn resize_leaves(size: LeafSize) { adjust(:leaf_size, it => it.resize_leaves(size)) }
 pub fn move_words(place: WordsAt) { adjust(:words, it => it.words_at = place) }
 
+// This is a step even if the garden is the same on both sides, when `change` would record none.
+pub fn flip() {
+  if @garden.is_bare() { return }
+  @history.record(@garden)
+  @garden.flip()
+  @last_setting = none
+  save()
+}
+
 pub fn set_label(edited: Label) { @saved_label.set(edited) }
 pub fn set_details(details: Details) { set_label(Label { ..@label, details }) }
 

@@ -45,15 +45,19 @@ pub data Garden is Json {
   is_worked: Bool = true,
 }
 
-// Whether there's work by hand to lose. What has been removed leaves an empty wire or stem behind.
-pub fn Garden.is_drawing(self) -> Bool {
-  spec is_bare = (every wire in @wires { wire.beads.is_empty() })
-    and every stem in @vines.stems { stem.point_count() == 0 }
-  claim result == (@is_worked and not is_bare)
+// Whether there's no wire and no vine. What has been removed leaves an empty wire or stem behind.
+pub fn Garden.is_bare(self) -> Bool {
+  claim result == ((every wire in @wires { wire.beads.is_empty() })
+    and every stem in @vines.stems { stem.point_count() == 0 })
 
-  @is_worked
-    and (@wires.any(wire => not wire.beads.is_empty())
-      or @vines.stems.any(stem => not stem.nodes.is_empty()))
+  @wires.all(wire => wire.beads.is_empty()) and @vines.stems.all(stem => stem.nodes.is_empty())
+}
+
+// Whether there's work by hand to lose.
+pub fn Garden.is_drawing(self) -> Bool {
+  claim result == (@is_worked and not @is_bare())
+
+  @is_worked and not @is_bare()
 }
 
 pub fn Garden.is_full(self) -> Bool { @vines.stems.sum(stem => stem.nodes.size) >= most_nodes }
