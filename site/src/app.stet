@@ -18,6 +18,9 @@ import ./studio
 claim never uses Vines.cut_to except [Job.carry_out]
 claim never uses Vines.extend except [Garden.tick, Garden.add_wire, Job.carry_out]
 
+// Nor can one flip the vines and leave their wires.
+claim never uses Vines.flip except [Garden.flip]
+
 // A frame or a name only replaces a drawing after the answer "Replace", and has no other way in.
 claim before studio.replace_garden(_) {
   Garden.is_drawing returned false or dialog.confirm returned true

@@ -76,7 +76,11 @@ pub fn Grip.position(self, wire: Wire) -> Point {
 
 // In a mirror, a vine would wind the wrong way. So a flip takes it half a turn round its wire,
 // which changes front for back as well as left for right, and leaves it the same screw.
-pub fn Grip.flipped(self) -> Grip { Grip { ..self, hour: (@hour + 6) % 12 } }
+pub fn Grip.flipped(self) -> Grip {
+  claim result.rightward() == -@rightward() and result.is_in_front() != @is_in_front()
+
+  Grip { ..self, hour: (@hour + 6) % 12 }
+}
 
 // Right and left are the vine's own, which makes the coil the same screw whichever way it travels.
 fn right_of(wire: Wire, bead: Size, way: Way) -> Point {

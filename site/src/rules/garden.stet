@@ -3,6 +3,7 @@ import json { Json }
 import math { tau }
 import ./chance { chance }
 import ./cones { Sun }
+import ./flipping { is_flip_of }
 import ./leaves { LeafSize }
 import ./path
 import ./point { Point }
@@ -45,17 +46,21 @@ pub data Garden is Json {
   is_worked: Bool = true,
 }
 
-// Whether there's no wire and no vine. What has been removed leaves an empty wire or stem behind.
+// What has been removed leaves an empty wire or stem behind.
+spec fn has_no_wire_or_vine(garden: Garden) -> Bool {
+  (every wire in garden.wires { wire.beads.is_empty() })
+    and every stem in garden.vines.stems { stem.point_count() == 0 }
+}
+
 pub fn Garden.is_bare(self) -> Bool {
-  claim result == ((every wire in @wires { wire.beads.is_empty() })
-    and every stem in @vines.stems { stem.point_count() == 0 })
+  claim result == has_no_wire_or_vine(self)
 
   @wires.all(wire => wire.beads.is_empty()) and @vines.stems.all(stem => stem.nodes.is_empty())
 }
 
 // Whether there's work by hand to lose.
 pub fn Garden.is_drawing(self) -> Bool {
-  claim result == (@is_worked and not @is_bare())
+  claim result == (@is_worked and not has_no_wire_or_vine(self))
 
   @is_worked and not @is_bare()
 }
@@ -142,6 +147,9 @@ pub fn Garden.resize_leaves(edit self, size: LeafSize) {
 
 // Turns the garden left to right. The sun goes too, so the cones keep the light that they had.
 pub fn Garden.flip(edit self) {
+  claim is_flip_of(old self, self)
+  claim @season() == (old self).season()
+
   @wires = @wires.map(wire => wire.flipped())
   @vines.flip()
   @sun = -@sun
