@@ -1,6 +1,7 @@
 // Closing a dialog does nothing to whatever lies behind it.
-import test_tabs { BrowserTab, css, wait }
+import test_tabs { BrowserTab, css, role, wait }
 import ./helpers { drag, is_asking, open_page, saved_svg, tally, tap }
+import ./rules/point { Point }
 
 with test_tabs
 
@@ -62,4 +63,70 @@ test "a double click on the preview's Close plants nothing, though two on the sh
   expect tally(tab).starts_with("6 wires · 6 vines")
   for _ in 0..2 { tap(tab, 1100.0, 700.0) }
   expect tally(tab).starts_with("6 wires · 8 vines")
+}
+
+// In pixels from the window's corner.
+fn middle_of(tab: BrowserTab, target: Str) -> Point {
+  box = tab.bounding_box(target)
+  Point(box.x + box.width / 2.0, box.y + box.height / 2.0)
+}
+
+// Presses in one place, on whatever is there. A hand wanders, and a finger more than a mouse.
+fn press_at(tab: BrowserTab, place: Point, is_touch: Bool, times: Int) {
+  for i in 0..times {
+    front = css(if tab.is_visible(css("dialog")) { "dialog[open]" } else { "html" })
+    box = tab.bounding_box(front)
+    at = place - Point(box.x, box.y) + Point(if is_touch { 15.0 } else { 4.0 }, 0.0) * F64(i % 2)
+    if is_touch {
+      tab.finger_down(front, at.x, at.y)
+      tab.finger_up()
+    } else {
+      tab.point_at(front, at.x, at.y)
+      tab.pointer_down()
+      tab.pointer_up()
+    }
+
+    wait(300ms)
+  }
+
+  wait(1s)
+}
+
+// All that the page shows and keeps, and what has the focus.
+fn state(tab: BrowserTab) -> (Text, List<Text?>, List<Text>) {
+  kept = tab.stored_keys(:local).map(key => tab.stored(:local, key))
+  (tab.screen(), kept, tab.texts(css(":focus")))
+}
+
+test "however a dialog is closed, and whatever is behind it, three presses do just what one does" {
+  set_time_limit(120s)
+  is_touch = each(false, true)
+
+  // The last four are controls that lie outside the dialog, where a press closes it too.
+  (opener, target) = each(
+    ("Arch", "Keep it"),
+    ("Arch", "Replace"),
+    ("Print labels", "Close"),
+    ("Help", "Close"),
+    ("Print labels", "Title"),
+    ("Help", "Leaf size"),
+    ("Help", "Words"),
+    ("Help", "Stout"),
+  )
+
+  tab = open_wide()
+  for step in ["Empty", "Pause", "Shoot"] { tab.click(step) }
+  tap(tab, 1100.0, 700.0)
+  outside: Point? = if tab.is_visible(target) { middle_of(tab, target) } else { none }
+  var states = List<(Text, List<Text?>, List<Text>)>()
+  for times in [1, 3] {
+    tab.click(role(:button, opener))
+    wait(1s)
+    press_at(tab, outside else middle_of(tab, target), is_touch, times)
+    expect not tab.is_visible(css("dialog"))
+    states.push(state(tab))
+    if target == "Replace" { tab.click("Undo") }
+  }
+
+  expect states[1] == states[0]
 }
