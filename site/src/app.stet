@@ -12,6 +12,7 @@ import ./rules/garden { Garden }
 import ./rules/shears { Job }
 import ./rules/vines { Vines }
 import ./sheet { Sheet }
+import ./shield { Shield }
 import ./studio
 
 // No handler can cut or lengthen a stem except through the functions whose claims state the rules.
@@ -62,6 +63,7 @@ view Page() {
     if commands.shows_help { <Help/> }
     if preview.is_open { <Preview/> }
     <dialog.ConfirmDialog/>
+    <Shield/>
     <toasts.ToastList/>
     <tooltips.Tooltips/>
   </div>
