@@ -92,10 +92,12 @@ fn press_at(tab: BrowserTab, place: Point, is_touch: Bool, times: Int) {
   wait(1s)
 }
 
-// All that the page shows and keeps, and what has the focus.
-fn state(tab: BrowserTab) -> (Text, List<Text?>, List<Text>) {
+// All that the page shows and keeps, and whether the focus is back on the dialog's opener. That may
+// have brought up its tooltip, which any press puts away, and so does Escape.
+fn state(tab: BrowserTab, opener: Str) -> (Text, List<Text?>, Bool) {
+  tab.press("escape")
   kept = tab.stored_keys(:local).map(key => tab.stored(:local, key))
-  (tab.screen(), kept, tab.texts(css(":focus")))
+  (tab.screen(), kept, tab.is_focused(role(:button, opener)))
 }
 
 test "however a dialog is closed, and whatever is behind it, three presses do just what one does" {
@@ -118,13 +120,13 @@ test "however a dialog is closed, and whatever is behind it, three presses do ju
   for step in ["Empty", "Pause", "Shoot"] { tab.click(step) }
   tap(tab, 1100.0, 700.0)
   outside: Point? = if tab.is_visible(target) { middle_of(tab, target) } else { none }
-  var states = List<(Text, List<Text?>, List<Text>)>()
+  var states = List<(Text, List<Text?>, Bool)>()
   for times in [1, 3] {
     tab.click(role(:button, opener))
     wait(1s)
     press_at(tab, outside else middle_of(tab, target), is_touch, times)
     expect not tab.is_visible(css("dialog"))
-    states.push(state(tab))
+    states.push(state(tab, opener))
     if target == "Replace" { tab.click("Undo") }
   }
 
