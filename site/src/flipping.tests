@@ -1,29 +1,14 @@
 // The Flip button and its key.
-import json
 import test_tabs { BrowserTab, css, wait }
 import ./helpers {
-  bare_paper, color_at, drag, is_asking, open_drawing, open_empty, open_page, saved_page, saved_svg,
-  spell, status, tally, tap, twine,
+  bare_paper, color_at, drag, is_asking, is_at, open_drawing, open_empty, open_page, runs,
+  saved_page, saved_svg, spell, status, stored_garden, tally, tap, twine,
 }
-import ./rules/garden { Garden }
 import ./rules/point { Point }
 
 with test_tabs
 
-fn stored_garden(tab: BrowserTab) -> Garden {
-  json.decode<Garden>(tab.stored(:local, "garden") else panic("no garden was saved"))
-}
-
 fn first_stem(tab: BrowserTab) -> List<Point> { stored_garden(tab).vines.stems[0].points() }
-
-// A pointer's place is rounded on its way to the page.
-fn is_at(point: Point, x: F64, y: F64) -> Bool { point.distance(Point(x, y)) < 1.0 }
-
-fn runs(tab: BrowserTab, wire: Int, x: F64, y: F64, to_x: F64, to_y: F64) -> Bool {
-  stored_garden(tab).wires[wire].beads is [first, .., last]
-    and is_at(first, x, y)
-    and is_at(last, to_x, to_y)
-}
 
 test "wires and the sun cross over, and Remove finds a wire where it now is" {
   tab = open_empty()

@@ -1,5 +1,8 @@
 // Helpers for the page's tests. Positions are the sheet's own, from (0, 0) to (1200, 800).
+import json
 import test_tabs { BrowserTab, css, open_tab }
+import ./rules/garden { Garden }
+import ./rules/point { Point }
 
 pub fn open_page() -> BrowserTab {
   tab = open_tab("/")
@@ -44,6 +47,19 @@ pub fn status(tab: BrowserTab) -> Text { tab.texts(css("footer strong")).join(""
 pub fn saved_svg(tab: BrowserTab) -> Text {
   tab.click("Save SVG")
   (tab.downloads().last() else panic("nothing was saved")).text()
+}
+
+pub fn stored_garden(tab: BrowserTab) -> Garden {
+  json.decode<Garden>(tab.stored(:local, "garden") else panic("no garden was saved"))
+}
+
+// A pointer's place is rounded on its way to the page.
+pub fn is_at(point: Point, x: F64, y: F64) -> Bool { point.distance(Point(x, y)) < 1.0 }
+
+pub fn runs(tab: BrowserTab, wire: Int, x: F64, y: F64, to_x: F64, to_y: F64) -> Bool {
+  stored_garden(tab).wires[wire].beads is [first, .., last]
+    and is_at(first, x, y)
+    and is_at(last, to_x, to_y)
 }
 
 // One wire with a full-grown vine on it, both made by hand.
