@@ -48,3 +48,33 @@ test "a tap with Remove near the top edge changes nothing" {
   stroke(tab, pixels(tab, 900.0, 10.0), pixels(tab, 900.0, 10.0), false)
   expect tab.value("Sun") == "-40" and saved_svg(tab) == border
 }
+
+// The middle of the sun, and its radius. It runs from one end of its slider to the other.
+fn sun_of(tab: BrowserTab) -> (Point, F64) {
+  (sheet, slider) = (tab.bounding_box(css(".sheet")), tab.bounding_box("Sun"))
+  radius = slider.height / 2.0
+  share = ((tab.value("Sun").to_float() else panic("the sun is a number")) + 75.0) / 150.0
+  across = radius + share * (slider.width - slider.height)
+  (Point(slider.x - sheet.x + across, slider.y - sheet.y + radius), radius)
+}
+
+test "wherever the sun is, a stroke from on it moves it, and one from anywhere else uses the tool" {
+  set_time_limit(120s)
+  (is_touch, angle) = (each(false, true), each("-75", "-40", "60"))
+  tab = open_for(is_touch)
+  tab.type("Sun", angle)
+  ((sun, radius), end) = (sun_of(tab), pixels(tab, 600.0, 500.0))
+  beside = [Point(-6.0 - radius, 0.0), Point(6.0 + radius, 0.0), Point(0.0, 6.0 + radius)]
+  starts = beside.map(it => sun + it) + [10.0, 600.0, 1190.0].map(x => pixels(tab, x, 10.0))
+
+  var wires = 0
+  for start in starts {
+    if start.x < 0.0 or start.distance(sun) <= radius { continue }
+    stroke(tab, start, end, is_touch)
+    wires += 1
+    expect tab.value("Sun") == angle and tally(tab) == wires.with_noun("wire", "wires")
+  }
+
+  stroke(tab, sun, Point(end.x, sun.y), is_touch)
+  expect wires >= 4 and tab.value("Sun") == "0" and tally(tab) == "{wires} wires"
+}
