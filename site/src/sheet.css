@@ -11,7 +11,7 @@ canvas {
 
 .sheet { position: relative }
 
-/* The sun is the thumb of a slider that runs along the top edge. */
+/* The sun is the thumb of a slider that runs along the top edge. Only the thumb takes a press. */
 .sun {
   position: absolute;
   inset: -0.7rem 0 auto;
@@ -22,6 +22,7 @@ canvas {
   appearance: none;
   background: none;
   cursor: ew-resize;
+  pointer-events: none;
   filter: drop-shadow(0 0 8px #f7c948);
 }
 
@@ -39,6 +40,7 @@ canvas {
   border-radius: 50%;
   background: radial-gradient(closest-side, #ffe184, #f2b32a 76%, transparent 82%) no-repeat;
   box-shadow: none;
+  pointer-events: auto;
 }
 
 .sun::-moz-range-thumb {
@@ -51,4 +53,5 @@ canvas {
   border-radius: 50%;
   background: radial-gradient(closest-side, #ffe184, #f2b32a 76%, transparent 82%) no-repeat;
   box-shadow: none;
+  pointer-events: auto;
 }
