@@ -51,6 +51,12 @@ test "a key that's held on any control makes one step, which Undo and Redo take 
   before = tab.stored(:local, "garden")
 
   tab.focus(control)
+
+  // Enter only cuts what's marked.
+  if control == "The garden" {
+    for arrow in ["left", "right"] { tab.press(arrow) }
+  }
+
   tab.key_down(key)
   for _ in 0..3 { tab.key_repeat(key) }
   tab.key_up(key)

@@ -91,11 +91,18 @@ pub fn nudge(direction: Point) {
   move(keyboard, @key_aim)
 }
 
-// A wire takes one press to start and another to end. The other tools work as if tapped.
+// A wire takes one press to start and another to end. Nothing is cut that wasn't already marked, so
+// with nothing marked, a press only shows where the keys are aimed.
 pub fn press_key() {
   if @stroke is not none { return release(keyboard) }
-  press(keyboard, @key_aim)
-  if @tool != :wire { release(keyboard) }
+  match @tool {
+    :wire => press(keyboard, @key_aim)
+    :shoot => {
+      press(keyboard, @key_aim)
+      release(keyboard)
+    }
+    :snip | :remove => if @job is some(marked) { cut(marked) } else { @aim = @key_aim }
+  }
 }
 
 fn cut(chosen: Job) {

@@ -17,7 +17,7 @@ pub view Help() {
     <shortcuts.Sheet commands={commands.all}/>
     <p class="muted">
       "To draw with keys, tab to the sheet. The arrows move, and Enter uses the tool, or starts and "
-      "ends a wire."
+      "ends a wire. With Snip or Remove, it takes only what's marked in red."
     </p>
     <footer><button on.click={commands.close_help()}>"Close"</button></footer>
   </dialog.Dialog>
