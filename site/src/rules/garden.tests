@@ -50,6 +50,42 @@ test "a shoot with nothing in reach waits, and takes a wire that's strung later"
   expect wires_held(garden.vines.stems[0]) == [1]
 }
 
+fn line(x: F64, y: F64, to_x: F64, to_y: F64) -> List<Point> { [Point(x, y), Point(to_x, to_y)] }
+
+fn tapped_at(x: F64, y: F64) -> List<Point> { line(x, y, x, y - 20.0) }
+
+// The nodes of a stem that hold one wire.
+fn coil_on(stem: Stem, wire: Size) -> List<Point> {
+  stem.nodes.filter(node => node.grip?.wire == wire).map(node => node.at)
+}
+
+const level_wire = line(300.0, 500.0, 900.0, 500.0)
+
+test "a shoot that ends on a wire takes it there, and winds along it" {
+  y = each(497.0, 498.0, 499.0, 500.0, 503.0)
+  coil = coil_on(grown([level_wire], [line(600.0, 600.0, 600.0, y)]).vines.stems[0], 0)
+  expect coil.size > 80 and coil[0].distance(Point(600.0, 500.0)) <= 10.0
+}
+
+test "a shoot that's drawn right across a wire finds nothing to hold" {
+  expect Tally(grown([level_wire], [line(600.0, 600.0, 600.0, 480.0)])).stranded == 1
+}
+
+test "a vine goes on from an upright to the crossbar that it ends on" {
+  y = each(297.0, 298.0, 300.0, 302.0)
+  wires = [line(300.0, 300.0, 900.0, 300.0), line(600.0, 700.0, 600.0, y)]
+  stem = grown(wires, [tapped_at(600.0, 780.0)]).vines.stems[0]
+  expect wires_held(stem) == [1, 0] and coil_on(stem, 0).size > 80
+}
+
+test "every vine of the hop yard takes a top wire" {
+  var garden = Frame.hop_yard.planted()
+  garden.finish_growing()
+
+  // The top wires are the first two.
+  expect garden.vines.stems.count(stem => wires_held(stem).any(wire => wire < 2)) == 8
+}
+
 // Points are kept close together, so that wires cross and shoots meet them.
 type Spot = (u8, u8)
 
