@@ -98,10 +98,10 @@ fn tangle(wires: [(Spot, Spot, Spot)], shoots: [(Spot, Spot)]) -> Garden {
   garden
 }
 
-// The wires that touch a feeler nearest its root, found by measuring to every bead.
+// The wires that touch a sweep nearest its root, found by measuring to every bead.
 fn wires_touched(stem: Stem, wires: [Wire]) -> List<Int> {
   :searching(search) = stem.tip else return []
-  for point in search.sweep.feeler(stem.nodes[stem.nodes.size - 1].at) {
+  for point in stem.points()[stem.nodes.size - 1..] {
     var touched = List<Int>()
     for number, wire in wires {
       for bead, place in wire.beads {

@@ -27,7 +27,7 @@ pub spec fn is_due(stem: Stem, wires: [Wire], clock: Int, added: [Node], tip: Ti
     :searching(search) => if tip is :winding {
       takes_first_support(search.sweep, end.at, wires, added)
     } else {
-      is_clear(search.sweep, end.at, wires, search.sweep.feeler_size())
+      is_clear(search.sweep, end.at, wires, part_count(search.sweep))
         and holds_nothing(added)
         and sweeps_on(search, tip)
     }
@@ -45,14 +45,22 @@ spec fn holds_nothing(nodes: [Node]) -> Bool {
   every node in nodes { node.grip is none }
 }
 
-// Whether a point of the feeler touches a bead that the tip may take.
-spec fn meets(sweep: Sweep, root: Point, wires: [Wire], along: Int, wire: Int, bead: Int) -> Bool {
-  0 <= along < sweep.feeler_size()
-    and is_on_offer(wires, root, sweep.leaving, wire, bead)
-    and sweep.feeler(root)[along].distance(wires[wire].beads[bead]) <= touch_distance
+// A sweep's parts, in order, are the end of the firm stem, and then each point of the feeler.
+spec fn part_count(sweep: Sweep) -> Int { 1 + sweep.feeler_size() }
+
+spec fn lies_against(sweep: Sweep, root: Point, along: Int, at: Point) -> Bool {
+  if along == 0 { return root.distance(at) <= touch_distance }
+  sweep.feeler(root)[along - 1].distance(at) <= touch_distance
 }
 
-// Whether the feeler's first `size` points touch nothing.
+// Whether a part of the sweep touches a bead that the tip may take.
+spec fn meets(sweep: Sweep, root: Point, wires: [Wire], along: Int, wire: Int, bead: Int) -> Bool {
+  0 <= along < part_count(sweep)
+    and is_on_offer(wires, root, sweep.leaving, wire, bead)
+    and lies_against(sweep, root, along, wires[wire].beads[bead])
+}
+
+// Whether the sweep's first `size` parts touch nothing.
 spec fn is_clear(sweep: Sweep, root: Point, wires: [Wire], size: Int) -> Bool {
   every along in 0..size {
     every wire in 0..wires.size {
@@ -61,13 +69,13 @@ spec fn is_clear(sweep: Sweep, root: Point, wires: [Wire], size: Int) -> Bool {
   }
 }
 
-// The last new node holds a bead that the feeler touches, and it touches none nearer its root.
+// The last new node holds a bead that the sweep touches, and it touches none nearer its root.
 spec fn takes_first_support(sweep: Sweep, root: Point, wires: [Wire], added: [Node]) -> Bool {
   last = added.last() else return false
   grip = last.grip else return false
   holds_nothing(added[..added.size - 1])
     and is_in_place(last, wires)
-    and any along in 0..sweep.feeler_size() {
+    and any along in 0..part_count(sweep) {
       meets(sweep, root, wires, along, grip.wire, grip.bead) and is_clear(sweep, root, wires, along)
     }
 }
