@@ -69,6 +69,7 @@ fn string_line(edit garden: Garden, line: Str, top: F64, height: F64) {
   for letter in line.chars {
     glyph = glyph_of(letter) else continue
     strokes = glyph.wires(Point(left, top), height)
+    middle = left + glyph.width * height / 2.0
     for stroke in strokes {
       foot = stroke[0]
       stands_alone = foot.y > top + 0.99 * height and strokes.count(other => other[0] == foot) == 1
@@ -76,7 +77,7 @@ fn string_line(edit garden: Garden, line: Str, top: F64, height: F64) {
 
       // With no vigor to spare, a vine stays on its own stroke and doesn't join the letters up.
       garden.plant(
-        if stands_alone { shoot_beneath(foot, height) } else { shoot_beside(stroke) },
+        if stands_alone { shoot_beneath(foot, height) } else { shoot_beside(stroke, middle) },
         vigor: 0,
       )
     }
@@ -91,10 +92,17 @@ fn shoot_beneath(foot: Point, height: F64) -> List<Point> {
 }
 
 // Where strokes meet, the shoot starts right beside its own, a little way along and from below.
-fn shoot_beside(stroke: [Point]) -> List<Point> {
+// An upright's comes from outside the letter, or in an N it would start on the diagonal.
+fn shoot_beside(stroke: [Point], letter_middle: F64) -> List<Point> {
   wire = Wire.along(stroke)
   bead = min(5, wire.beads.size / 3)
   direction = wire.direction_at(bead)
-  approach = toward(direction.angle() + (if direction.x > 0.01 { -0.7 } else { 0.7 }))
+  is_on_right = if direction.x.abs() > 0.01 {
+    direction.x > 0.0
+  } else {
+    stroke[0].x > letter_middle
+  }
+
+  approach = toward(direction.angle() + (if is_on_right { -0.7 } else { 0.7 }))
   [wire.beads[bead] - approach * 16.0, wire.beads[bead] - approach * 7.0]
 }

@@ -42,6 +42,9 @@ pub fn Sweep.feeler(self, root: Point) -> List<Point> {
   feeler
 }
 
+// The points that feel for wire, in order from where the sweep starts.
+pub fn Sweep.course(self, root: Point) -> List<Point> { [root] + @feeler(root) }
+
 // Half a cycle on, a feeler leans as far to the other side, and is swinging the other way.
 pub fn Sweep.flipped(self) -> Sweep {
   Sweep {

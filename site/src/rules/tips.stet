@@ -140,7 +140,7 @@ pub fn next_step(stem: Stem, stems: [Stem], wires: [Wire], clock: Int) -> Step? 
 fn feel(search: Search, root: Point, stems: [Stem], wires: [Wire]) -> Step {
   // The tip takes hold as soon as it touches something, just where it touched, and not before.
   spec found =
-    first_touch(search.sweep.feeler(root), supports_near(wires, root, search.sweep.leaving))
+    first_touch(search.sweep.course(root), supports_near(wires, root, search.sweep.leaving))
   claim if found is some(touch) {
     result.tip is :winding
       and result.nodes.last()?.grip is some(grip)
@@ -150,18 +150,21 @@ fn feel(search: Search, root: Point, stems: [Stem], wires: [Wire]) -> Step {
     result.tip is not :winding and every node in result.nodes { node.grip is none }
   }
 
-  feeler = search.sweep.feeler(root)
+  course = search.sweep.course(root)
   supports = supports_near(wires, root, search.sweep.leaving)
-  touch = first_touch(feeler, supports) else return sweep_on(search, root)
+  touch = first_touch(course, supports) else return sweep_on(search, root)
 
-  // The feeler firms up as it lies, as far as the place where it touched.
-  var nodes = feeler[..touch.along].map(at => Node { at })
-  from = feeler[touch.along]
   support = touch.support
-  way = better_way(support, toward((from - root).angle()), stems, wires[support.wire])
-  if nodes.is_empty() { nodes.push(Node { at: root.mix(from, 0.5) }) }
-  grip = Grip.first(wires, support.wire, support.bead, way, from)
-  nodes.push(Node { at: grip.position(wires[support.wire]), grip })
+  onward = max(touch.along, 1)
+  way = better_way(support, toward((course[onward] - root).angle()), stems, wires[support.wire])
+  grip = Grip.first(wires, support.wire, support.bead, way, course[touch.along])
+  held = Node { at: grip.position(wires[support.wire]), grip }
+
+  // The tip firms up as it lies, as far as the place where it touched. At least one node holds
+  // nothing, to part the new coil from any that the stem has just left.
+  var nodes = course[1..onward].map(at => Node { at })
+  if nodes.is_empty() { nodes.push(Node { at: root.mix(held.at, 0.5) }) }
+  nodes.push(held)
   Step { nodes, tip: :winding }
 }
 
