@@ -86,6 +86,19 @@ test "every vine of the hop yard takes a top wire" {
   expect garden.vines.stems.count(stem => wires_held(stem).any(wire => wire < 2)) == 8
 }
 
+test "a vine takes a wire that only its bud reaches, and stays joined up" {
+  garden = grown([line(400.0, 390.0, 700.0, 260.0)], [tapped_at(600.0, 700.0)])
+  stem = garden.vines.stems[0]
+  expect Tally(garden).stranded == 0 and coil_on(stem, 0).size > 24
+  for i in 1..stem.nodes.size {
+    expect stem.nodes[i - 1].at.distance(stem.nodes[i].at) < 12.0
+  }
+}
+
+test "a wire that's beyond the bud is out of reach" {
+  expect Tally(grown([line(400.0, 340.0, 700.0, 210.0)], [tapped_at(600.0, 700.0)])).stranded == 1
+}
+
 // Points are kept close together, so that wires cross and shoots meet them.
 type Spot = (u8, u8)
 
