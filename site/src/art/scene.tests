@@ -1,7 +1,10 @@
 import ../rules/frames { Frame }
 import ../rules/path
 import ../rules/shears
-import ../rules/stem { Place }
+import ../rules/stem { Node, Place }
+import ../rules/sweep { Sweep }
+import ../rules/tips
+import ./figures
 
 fn one_vine() -> Garden {
   var garden = Garden {}
@@ -106,6 +109,49 @@ fn bines(marks: [Mark]) -> List<List<Point>> {
 }
 
 fn bine_length(marks: [Mark]) -> F64 { bines(marks).sum(line => path.length(line)) }
+
+// Points round the edge of a stamp whose figure is made of cubic curves.
+fn edge_of(stamp: Stamp) -> List<Point> {
+  along = toward(stamp.angle) * (stamp.size / figures.length)
+  var edge = List<Point>()
+  for part in figures.parts_of(stamp.figure) {
+    words = part.path.replace("M", "").replace("C", " ").replace("Z", "")
+    numbers = words.split(' ').list().map(it => it.to_float() else panic("{it} isn't a number"))
+    points = numbers.chunks(2).map(it => stamp.at + along * it[0] + along.turned_right() * it[1])
+    for first in 0..points.size - 1 by 3 {
+      [a, b, c, d] = points[first..first + 4] else panic("a curve has four points")
+      for share in List.filled_by(10, i => F64(i) / 10.0) {
+        edge.push(path.on_curve(a, b, c, share).mix(path.on_curve(b, c, d, share), share))
+      }
+    }
+  }
+
+  edge
+}
+
+test "in any pose, a tip takes a wire that its picture touches on any side, and none that's clear" {
+  // From the wire's middle. With the two outlines, they meet at 2.7.
+  (gap, is_taken) = each((2.7, true), (5.0, false))
+  for age in 0..130 by 3 {
+    var bare = Garden {}
+    tip = tips.search(Sweep { heading: 1.0, swing: 0.0, age }, 0)
+    bare.vines.add(Stem { nodes: [Node { at: Point(600.0, 400.0) }], tip })
+    painted = bines(whole(bare)).flat_map(line => line) + stamps(bare).flat_map(edge_of)
+    for degrees in 0..360 by 10 {
+      outward = toward(F64(degrees).to_radians())
+      furthest = painted.max_by(it => it.dot(outward)) else panic("nothing was painted")
+      (middle, aside) = (furthest + outward * gap, outward.turned_right())
+
+      // The wire has a bead at that place, and then one on either side of it.
+      for length in [70.0, 73.5] {
+        var garden = copy bare
+        garden.add_wire([middle - aside * (length / 2.0), middle + aside * (length / 2.0)])
+        garden.tick()
+        expect (garden.vines.stems[0].tip is :winding) == is_taken
+      }
+    }
+  }
+}
 
 fn passes_through(line: [Point], at: Point) -> Bool {
   any i in 1..line.size {
