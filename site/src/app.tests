@@ -86,6 +86,23 @@ test "the page says when a shoot has found nothing, until it's given a wire" {
   expect not tab.has_text(css(".hint"), "found nothing")
 }
 
+test "a shoot has found nothing only if neither its start nor its bud has touched a wire" {
+  set_time_limit(120s)
+  (wire, shoot, is_stranded) = each(
+    ([300.0, 500.0, 900.0, 500.0], [600.0, 499.0], false),
+    ([300.0, 500.0, 900.0, 500.0], [600.0, 480.0], true),
+    ([400.0, 390.0, 700.0, 260.0], [700.0, 700.0], false),
+    ([400.0, 340.0, 700.0, 210.0], [700.0, 700.0], true),
+  )
+
+  tab = open_empty()
+  drag(tab, wire[0], wire[1], wire[2], wire[3])
+  tab.click("Shoot")
+  drag(tab, 600.0, shoot[0], 600.0, shoot[1])
+  tab.click("Finish growing")
+  expect tab.has_text(css(".hint"), "found nothing to hold") == is_stranded
+}
+
 test "someone who has asked for less motion gets the vines full grown" {
   tab = open_blank_tab()
   tab.set_reduced_motion(true)

@@ -232,7 +232,7 @@ fn open_dozing_vine() -> BrowserTab {
   tab.click("Pause")
   drag(tab, 450.0, 700.0, 450.0, 200.0)
   tab.click("Shoot")
-  drag(tab, 420.0, 480.0, 425.0, 440.0)
+  drag(tab, 423.0, 483.0, 428.0, 443.0)
   tab.click("Finish growing")
   tab.click("Snip")
 

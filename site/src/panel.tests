@@ -81,7 +81,7 @@ test "words have plain paper round them in the thick of the hop yard, which lose
     expect places.any(x => color_at(tab, x, 170.0) != paper.color(:paper))
   }
 
-  expect tally(tab) == "10 wires · 8 vines · 212 leaves · 42 cones"
+  expect tally(tab) == "10 wires · 8 vines · 208 leaves · 44 cones"
 }
 
 test "a dot that stands by itself has plain paper round it too" {

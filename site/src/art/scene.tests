@@ -9,7 +9,7 @@ import ./figures
 fn one_vine() -> Garden {
   var garden = Garden {}
   garden.add_wire([Point(400.0, 600.0), Point(400.0, 250.0)])
-  garden.plant([Point(400.0, 700.0), Point(400.0, 610.0)], vigor: 0)
+  garden.plant([Point(397.0, 700.0), Point(397.0, 610.0)], vigor: 0)
   garden.finish_growing()
   garden
 }

@@ -99,6 +99,25 @@ test "a wire that's beyond the bud is out of reach" {
   expect Tally(grown([line(400.0, 340.0, 700.0, 210.0)], [tapped_at(600.0, 700.0)])).stranded == 1
 }
 
+test "a tip that was saved dozing across a wire stays so until there's a new one" {
+  var saved = grown([], [tapped_at(600.0, 700.0)])
+  saved.wires.push(Wire.along(line(400.0, 390.0, 700.0, 260.0)))
+  var garden = json.decode<Garden>(json.encode(saved))
+  garden.finish_growing()
+  expect garden == saved and Tally(garden).stranded == 1
+  garden.add_wire(upright(100.0))
+  garden.finish_growing()
+  expect wires_held(garden.vines.stems[0]) == [0]
+}
+
+test "a spent vine's last curl takes nothing, though it crosses a wire" {
+  var garden = grown([upright(400.0), line(300.0, 240.0, 500.0, 240.0)], [])
+  garden.plant(shoot_at(400.0), vigor: 0)
+  garden.finish_growing()
+  stem = garden.vines.stems[0]
+  expect wires_held(stem) == [0] and stem.nodes.any(node => node.at.y < 240.0)
+}
+
 // Points are kept close together, so that wires cross and shoots meet them.
 type Spot = (u8, u8)
 
@@ -114,13 +133,16 @@ fn tangle(wires: [(Spot, Spot, Spot)], shoots: [(Spot, Spot)]) -> Garden {
 // The wires that touch a sweep nearest its root, found by measuring to every bead.
 fn wires_touched(stem: Stem, wires: [Wire]) -> List<Int> {
   :searching(search) = stem.tip else return []
-  for point in stem.points()[stem.nodes.size - 1..] {
+  soft = stem.points()[stem.nodes.size - 1..]
+  [.., before, end] = soft else panic("a sweeping tip has a feeler")
+  bud = [(before.mix(end, 2.0), 6.0), (before.mix(end, 3.0), 7.7)]
+  for (point, radius) in soft.map(it => (it, 4.5)) + bud {
     var touched = List<Int>()
     for number, wire in wires {
       for bead, place in wire.beads {
         is_held =
           search.sweep.leaving is some(grip) and grip.wire == number and -4 <= grip.bead - bead <= 4
-        if place.distance(point) <= 4.5 and not is_held { touched.push(number) }
+        if place.distance(point) <= radius and not is_held { touched.push(number) }
       }
     }
 
@@ -320,7 +342,16 @@ test "on a full sheet, a snip's side shoots can be seen" {
   expect garden.vines.stems[2..].map(stem => stem.points().size) == [2, 2]
 }
 
-test "a feeler can't skip a wire while its stem is lengthening either" {
+fn bud_of(stem: Stem) -> [sweep.Probe; 2] {
+  root = stem.nodes[stem.nodes.size - 1].at
+  match stem.tip {
+    :searching(search) => search.sweep.bud(root)
+    :dozing(pose) => pose.bud(root)
+    else => panic("it isn't sweeping")
+  }
+}
+
+test "a feeler can't skip a wire while its stem is lengthening either, and nor can its bud" {
   var garden = Garden {}
   for eighth in 0..8 {
     middle = Point(600.0, 400.0)
@@ -329,11 +360,17 @@ test "a feeler can't skip a wire while its stem is lengthening either" {
 
   while garden.is_growing() {
     poses = garden.vines.stems.map(stem => stem.feeler())
+    buds = garden.vines.stems.map(bud_of)
     garden.tick()
     for index, before in poses {
       after = garden.vines.stems[index].feeler()
       for i, was in before {
         expect (was.distance(after[i]) / 2.0).hypot(path.spacing / 2.0) < 4.5
+      }
+
+      for i, was in buds[index] {
+        moved = was.at.distance(bud_of(garden.vines.stems[index])[i].at)
+        expect (moved / 2.0).hypot(path.spacing / 2.0) < was.radius
       }
     }
   }

@@ -137,7 +137,7 @@ test "a side shoot reaches the next wire from any part of the coil" {
 fn dozing_vine() -> Garden {
   var garden = Frame.empty.planted()
   garden.add_wire([Point(450.0, 700.0), Point(450.0, 200.0)])
-  garden.plant([Point(420.0, 480.0), Point(425.0, 440.0)])
+  garden.plant([Point(423.0, 483.0), Point(428.0, 443.0)])
   garden.finish_growing()
   garden
 }

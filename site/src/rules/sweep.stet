@@ -1,7 +1,7 @@
 // The second rule: a tip takes the first support that its sweep touches.
 //
 // The soft end of a stem is its feeler, which swings from side to side. It's tested against the
-// wires in every pose that it takes.
+// wires in every pose that it takes, from the end of the firm stem to the end of its bud.
 import json { Json }
 import math { pi, tau }
 import ./coil { Grip }
@@ -16,7 +16,12 @@ const feeler_points = 18
 const widest_curl = 2.5
 const swing_per_tick = 0.065
 
-pub const reach = F64(feeler_points) * spacing + touch_distance + 1.0
+// The bud fans out beyond the feeler, so it feels for wire in two wider circles, which cover it.
+const bud_radii = [6.0, 7.7]
+
+// How far from its root a feeler could touch something, and how far its bud could.
+pub const feeler_reach = F64(feeler_points) * spacing + touch_distance + 1.0
+const reach = F64(feeler_points + 2) * spacing + bud_radii[1] + 1.0
 
 // `heading` is the way that the firm stem points, and `swing` is how far through its cycle the
 // feeler began. `leaving` is the grip that the tip has just come from, if there's one.
@@ -42,8 +47,23 @@ pub fn Sweep.feeler(self, root: Point) -> List<Point> {
   feeler
 }
 
-// The points that feel for wire, in order from where the sweep starts.
-pub fn Sweep.course(self, root: Point) -> List<Point> { [root] + @feeler(root) }
+// A part of a sweep, which touches any bead that's within `radius` of `at`.
+pub data Probe { at: Point, radius: F64 }
+
+pub fn Sweep.bud(self, root: Point) -> [Probe; 2] {
+  points = [root] + @feeler(root)
+  end = points[points.size - 1]
+  step = end - points[points.size - 2]
+  [
+    Probe { at: end + step, radius: bud_radii[0] },
+    Probe { at: end + step * 2.0, radius: bud_radii[1] },
+  ]
+}
+
+// All that feels for wire, in order from where the sweep starts.
+pub fn Sweep.probes(self, root: Point) -> List<Probe> {
+  ([root] + @feeler(root)).map(at => Probe { at, radius: touch_distance }) + @bud(root)
+}
 
 // Half a cycle on, a feeler leans as far to the other side, and is swinging the other way.
 pub fn Sweep.flipped(self) -> Sweep {
@@ -99,28 +119,28 @@ pub fn supports_near(wires: [Wire], root: Point, leaving: Grip?) -> List<Support
   supports
 }
 
-pub fn touches(point: Point, support: Support) -> Bool {
-  point.distance(support.at) <= touch_distance
+pub fn touches(probe: Probe, support: Support) -> Bool {
+  probe.at.distance(support.at) <= probe.radius
 }
 
-// The feeler meets `support` with its point number `along`.
+// A sweep meets `support` with its probe number `along`.
 pub data Touch { along: Size, support: Support }
 
-// If a feeler touches several supports in one pose, the first is the one that's nearest its root.
-pub fn first_touch(feeler: [Point], supports: [Support]) -> Touch? {
+// If a sweep touches several supports in one pose, the first is the one that's nearest its root.
+pub fn first_touch(probes: [Probe], supports: [Support]) -> Touch? {
   claim if result is some(touch) {
-    touch.along < feeler.size
-      and touches(feeler[touch.along], touch.support)
+    touch.along < probes.size
+      and touches(probes[touch.along], touch.support)
       and any support in supports { identical(support, touch.support) }
   }
 
-  claim every i in 0..(result?.along else feeler.size) {
-    every support in supports { not touches(feeler[i], support) }
+  claim every i in 0..(result?.along else probes.size) {
+    every support in supports { not touches(probes[i], support) }
   }
 
-  for along, point in feeler {
+  for along, probe in probes {
     for support in supports {
-      if touches(point, support) { return Touch { along, support } }
+      if touches(probe, support) { return Touch { along, support } }
     }
   }
 

@@ -5,8 +5,9 @@ const root = Point(300.0, 300.0)
 fn upright(x: F64) -> Wire { Wire.along([Point(x, 400.0), Point(x, 100.0)]) }
 
 test "all that a feeler can touch is within its reach" (age: Age, heading: u8, swing: u8) {
-  feeler = Sweep { heading: F64(heading), swing: F64(swing), age }.feeler(root)
-  expect feeler.all(point => point.distance(root) + touch_distance < reach)
+  sweep = Sweep { heading: F64(heading), swing: F64(swing), age }
+  expect sweep.feeler(root).all(point => point.distance(root) + touch_distance < feeler_reach)
+  expect sweep.probes(root).all(probe => probe.at.distance(root) + probe.radius < reach)
 }
 
 test "a feeler can't swing past a wire without touching it" (age: Age) {
@@ -20,7 +21,7 @@ test "a feeler can't swing past a wire without touching it" (age: Age) {
 }
 
 test "a feeler that lies across two wires takes the one nearer its root" {
-  feeler = path.evened([root, Point(360.0, 300.0)])
+  feeler = path.evened([root, Point(360.0, 300.0)]).map(at => Probe { at, radius: touch_distance })
   far_first = supports_near([upright(350.0), upright(320.0)], root, none)
   near_first = supports_near([upright(320.0), upright(350.0)], root, none)
   expect first_touch(feeler, far_first)?.support.wire == 1

@@ -45,12 +45,19 @@ spec fn holds_nothing(nodes: [Node]) -> Bool {
   every node in nodes { node.grip is none }
 }
 
-// A sweep's parts, in order, are the end of the firm stem, and then each point of the feeler.
-spec fn part_count(sweep: Sweep) -> Int { 1 + sweep.feeler_size() }
+// A sweep's parts, in order, are the end of the firm stem, each point of the feeler, and the two
+// circles of the bud.
+spec fn part_count(sweep: Sweep) -> Int { 1 + sweep.feeler_size() + 2 }
 
 spec fn lies_against(sweep: Sweep, root: Point, along: Int, at: Point) -> Bool {
+  size = sweep.feeler_size()
   if along == 0 { return root.distance(at) <= touch_distance }
-  sweep.feeler(root)[along - 1].distance(at) <= touch_distance
+  if along <= size {
+    return sweep.feeler(root)[along - 1].distance(at) <= touch_distance
+  }
+
+  circle = sweep.bud(root)[along - size - 1]
+  circle.at.distance(at) <= circle.radius
 }
 
 // Whether a part of the sweep touches a bead that the tip may take.
@@ -140,7 +147,7 @@ pub fn next_step(stem: Stem, stems: [Stem], wires: [Wire], clock: Int) -> Step? 
 fn feel(search: Search, root: Point, stems: [Stem], wires: [Wire]) -> Step {
   // The tip takes hold as soon as it touches something, just where it touched, and not before.
   spec found =
-    first_touch(search.sweep.course(root), supports_near(wires, root, search.sweep.leaving))
+    first_touch(search.sweep.probes(root), supports_near(wires, root, search.sweep.leaving))
   claim if found is some(touch) {
     result.tip is :winding
       and result.nodes.last()?.grip is some(grip)
@@ -150,19 +157,19 @@ fn feel(search: Search, root: Point, stems: [Stem], wires: [Wire]) -> Step {
     result.tip is not :winding and every node in result.nodes { node.grip is none }
   }
 
-  course = search.sweep.course(root)
+  probes = search.sweep.probes(root)
   supports = supports_near(wires, root, search.sweep.leaving)
-  touch = first_touch(course, supports) else return sweep_on(search, root)
+  touch = first_touch(probes, supports) else return sweep_on(search, root)
 
   support = touch.support
   onward = max(touch.along, 1)
-  way = better_way(support, toward((course[onward] - root).angle()), stems, wires[support.wire])
-  grip = Grip.first(wires, support.wire, support.bead, way, course[touch.along])
+  way = better_way(support, toward((probes[onward].at - root).angle()), stems, wires[support.wire])
+  grip = Grip.first(wires, support.wire, support.bead, way, probes[touch.along].at)
   held = Node { at: grip.position(wires[support.wire]), grip }
 
   // The tip firms up as it lies, as far as the place where it touched. At least one node holds
   // nothing, to part the new coil from any that the stem has just left.
-  var nodes = course[1..onward].map(at => Node { at })
+  var nodes = probes[1..onward].map(probe => Node { at: probe.at })
   if nodes.is_empty() { nodes.push(Node { at: root.mix(held.at, 0.5) }) }
   nodes.push(held)
   Step { nodes, tip: :winding }
@@ -176,7 +183,7 @@ fn sweep_on(search: Search, root: Point) -> Step {
   var next = search
   next.sweep.age += 1
   heading = search.sweep.heading
-  has_room = (root + toward(heading) * sweep.reach).margin() > 10.0
+  has_room = (root + toward(heading) * sweep.feeler_reach).margin() > 10.0
   if next.stretch == 0 or next.sweep.age % ticks_per_stretch != 0 or not has_room {
     return Step { tip: :searching(next) }
   }
