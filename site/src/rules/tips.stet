@@ -160,8 +160,12 @@ fn feel(search: Search, root: Point, stems: [Stem], wires: [Wire]) -> Step {
   probes = search.sweep.probes(root)
   supports = supports_near(wires, root, search.sweep.leaving)
   touch = first_touch(probes, supports) else return sweep_on(search, root)
-
   support = touch.support
+
+  // The probe that touched is the first of the sweep's parts to meet a wire.
+  prove meets(search.sweep, root, wires, touch.along, support.wire, support.bead)
+  prove is_clear(search.sweep, root, wires, touch.along)
+
   onward = max(touch.along, 1)
   way = better_way(support, toward((probes[onward].at - root).angle()), stems, wires[support.wire])
   grip = Grip.first(wires, support.wire, support.bead, way, probes[touch.along].at)
