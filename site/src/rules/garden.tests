@@ -343,12 +343,7 @@ test "on a full sheet, a snip's side shoots can be seen" {
 }
 
 fn bud_of(stem: Stem) -> [sweep.Probe; 2] {
-  root = stem.nodes[stem.nodes.size - 1].at
-  match stem.tip {
-    :searching(search) => search.sweep.bud(root)
-    :dozing(pose) => pose.bud(root)
-    else => panic("it isn't sweeping")
-  }
+  sweep.bud_on(stem.nodes[stem.nodes.size - 1].at, stem.feeler())
 }
 
 test "a feeler can't skip a wire while its stem is lengthening either, and nor can its bud" {

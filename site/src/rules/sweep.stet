@@ -50,10 +50,10 @@ pub fn Sweep.feeler(self, root: Point) -> List<Point> {
 // A part of a sweep, which touches any bead that's within `radius` of `at`.
 pub data Probe { at: Point, radius: F64 }
 
-pub fn Sweep.bud(self, root: Point) -> [Probe; 2] {
-  points = [root] + @feeler(root)
-  end = points[points.size - 1]
-  step = end - points[points.size - 2]
+// A bud points the way of its feeler's last step.
+pub fn bud_on(root: Point, feeler: [Point]) -> [Probe; 2] {
+  end = feeler[feeler.size - 1]
+  step = end - (if feeler.size > 1 { feeler[feeler.size - 2] } else { root })
   [
     Probe { at: end + step, radius: bud_radii[0] },
     Probe { at: end + step * 2.0, radius: bud_radii[1] },
@@ -62,7 +62,8 @@ pub fn Sweep.bud(self, root: Point) -> [Probe; 2] {
 
 // All that feels for wire, in order from where the sweep starts.
 pub fn Sweep.probes(self, root: Point) -> List<Probe> {
-  ([root] + @feeler(root)).map(at => Probe { at, radius: touch_distance }) + @bud(root)
+  feeler = @feeler(root)
+  ([root] + feeler).map(at => Probe { at, radius: touch_distance }) + bud_on(root, feeler)
 }
 
 // Half a cycle on, a feeler leans as far to the other side, and is swinging the other way.

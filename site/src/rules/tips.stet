@@ -3,7 +3,7 @@ import ./coil { Grip, Way }
 import ./path { spacing }
 import ./point { Point, toward, turn_between, up }
 import ./stem { Node, Search, Stem, Tip, is_wound_right, may_follow }
-import ./sweep { Support, Sweep, first_touch, is_on_offer, supports_near, touch_distance }
+import ./sweep { Support, Sweep, bud_on, first_touch, is_on_offer, supports_near, touch_distance }
 import ./wire { Wire }
 
 const ticks_per_stretch = 4
@@ -56,7 +56,7 @@ spec fn lies_against(sweep: Sweep, root: Point, along: Int, at: Point) -> Bool {
     return sweep.feeler(root)[along - 1].distance(at) <= touch_distance
   }
 
-  circle = sweep.bud(root)[along - size - 1]
+  circle = bud_on(root, sweep.feeler(root))[along - size - 1]
   circle.at.distance(at) <= circle.radius
 }
 
@@ -155,6 +155,12 @@ fn feel(search: Search, root: Point, stems: [Stem], wires: [Wire]) -> Step {
       and grip.bead == touch.support.bead
   } else {
     result.tip is not :winding and every node in result.nodes { node.grip is none }
+  }
+
+  claim if result.tip is :winding {
+    takes_first_support(search.sweep, root, wires, result.nodes)
+  } else {
+    is_clear(search.sweep, root, wires, part_count(search.sweep))
   }
 
   probes = search.sweep.probes(root)
