@@ -1,5 +1,5 @@
 import test_tabs { css, open_blank_tab, wait }
-import ./helpers { color_at, drag, open_empty, open_page, status, tally, tap, twine }
+import ./helpers { color_at, drag, hold_key, open_empty, open_page, status, tally, tap, twine }
 
 with test_tabs
 
@@ -24,9 +24,7 @@ test "Enter that's held down removes only what was previewed" {
   for x in [595.0, 610.0] { drag(tab, x, 700.0, x, 300.0) }
   tab.click("Remove")
   tab.press_in(css("canvas"), "up")
-  tab.key_down("enter")
-  tab.key_repeat("enter")
-  tab.key_up("enter")
+  hold_key(tab, "enter", repeats: 1)
   expect tally(tab) == "1 wire" and color_at(tab, 610.0, 400.0) == twine
 }
 
@@ -57,9 +55,7 @@ test "a key that's held on any control makes one step, which Undo and Redo take 
     for arrow in ["left", "right"] { tab.press(arrow) }
   }
 
-  tab.key_down(key)
-  for _ in 0..3 { tab.key_repeat(key) }
-  tab.key_up(key)
+  hold_key(tab, key)
   after = tab.stored(:local, "garden")
   expect after != before
   tab.click("Undo")

@@ -1,22 +1,14 @@
-// Closing a dialog does nothing to whatever lies behind it.
+// Closing a dialog does nothing to whatever lies behind it. On a desktop's screen, the dialogs'
+// buttons lie over the sheet.
 import test_tabs { BrowserTab, css, role, wait }
-import ./helpers { drag, is_asking, open_page, saved_svg, tally, tap }
+import ./helpers { Device, drag, is_asking, open_empty, open_page, saved_svg, stroke, tally, tap }
 import ./rules/point { Point }
 
 with test_tabs
 
-// In a window of this size, the dialogs' buttons lie over the sheet.
-fn open_wide() -> BrowserTab {
-  tab = open_page()
-  tab.resize(1400, 1000)
-  wait(500ms)
-  tab
-}
-
 // "Keep it" will lie over this wire, at (497, 560).
 fn open_level_wire() -> BrowserTab {
-  tab = open_wide()
-  tab.click("Empty")
+  tab = open_empty(screen: :desktop)
   drag(tab, 200.0, 560.0, 1000.0, 560.0)
   tab.click("Shoot")
   tap(tab, 250.0, 620.0)
@@ -57,7 +49,7 @@ test "a double click on Replace plants nothing in the new frame" {
 
 test "a double click on the preview's Close plants nothing, though two on the sheet plant two" {
   set_time_limit(120s)
-  tab = open_wide()
+  tab = open_page(screen: :desktop)
   for step in ["Finish growing", "Shoot", "Print labels"] { tab.click(step) }
   click_twice(tab, "Close", 120ms)
   expect tally(tab).starts_with("6 wires · 6 vines")
@@ -71,21 +63,14 @@ fn middle_of(tab: BrowserTab, target: Str) -> Point {
   Point(box.x + box.width / 2.0, box.y + box.height / 2.0)
 }
 
-// Presses in one place, on whatever is there. A hand wanders, and a finger more than a mouse.
-fn press_at(tab: BrowserTab, place: Point, is_touch: Bool, times: Int) {
+// A hand wanders as it presses in one place, and a finger more than a mouse.
+fn press_repeatedly(tab: BrowserTab, device: Device, place: Point, times: Int) {
+  wander = Point(if device == :finger { 15.0 } else { 4.0 }, 0.0)
   for i in 0..times {
     front = css(if tab.is_visible(css("dialog")) { "dialog[open]" } else { "html" })
     box = tab.bounding_box(front)
-    at = place - Point(box.x, box.y) + Point(if is_touch { 15.0 } else { 4.0 }, 0.0) * F64(i % 2)
-    if is_touch {
-      tab.finger_down(front, at.x, at.y)
-      tab.finger_up()
-    } else {
-      tab.point_at(front, at.x, at.y)
-      tab.pointer_down()
-      tab.pointer_up()
-    }
-
+    at = place - Point(box.x, box.y) + wander * F64(i % 2)
+    stroke(tab, device, front, at, at)
     wait(300ms)
   }
 
@@ -102,7 +87,7 @@ fn state(tab: BrowserTab, opener: Str) -> (Text, List<Text?>, Bool) {
 
 test "however a dialog is closed, and whatever is behind it, three presses do just what one does" {
   set_time_limit(120s)
-  is_touch = each(false, true)
+  device = each(Device.all)
 
   // The last four are controls that lie outside the dialog, where a press closes it too.
   (opener, target) = each(
@@ -116,7 +101,7 @@ test "however a dialog is closed, and whatever is behind it, three presses do ju
     ("Help", "Stout"),
   )
 
-  tab = open_wide()
+  tab = open_page(screen: :desktop)
   for step in ["Empty", "Pause", "Shoot"] { tab.click(step) }
   tap(tab, 1100.0, 700.0)
   outside: Point? = if tab.is_visible(target) { middle_of(tab, target) } else { none }
@@ -124,7 +109,7 @@ test "however a dialog is closed, and whatever is behind it, three presses do ju
   for times in [1, 3] {
     tab.click(role(:button, opener))
     wait(1s)
-    press_at(tab, outside else middle_of(tab, target), is_touch, times)
+    press_repeatedly(tab, device, outside else middle_of(tab, target), times)
     expect not tab.is_visible(css("dialog"))
     states.push(state(tab, opener))
     if target == "Replace" { tab.click("Undo") }

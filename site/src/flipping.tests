@@ -1,7 +1,7 @@
 // The Flip button and its key.
 import test_tabs { BrowserTab, css, wait }
 import ./helpers {
-  bare_paper, color_at, drag, is_asking, is_at, open_drawing, open_empty, open_page, runs,
+  bare_paper, color_at, drag, hold_key, is_asking, is_at, open_drawing, open_empty, open_page, runs,
   saved_page, saved_svg, spell, status, stored_garden, tally, tap, twine,
 }
 import ./rules/point { Point }
@@ -219,9 +219,7 @@ test "a key that's held down flips once" {
   tab = open_empty()
   drag(tab, 300.0, 700.0, 300.0, 200.0)
   tab.focus("Flip")
-  tab.key_down(key)
-  for _ in 0..3 { tab.key_repeat(key) }
-  tab.key_up(key)
+  hold_key(tab, key)
   expect tab.value("Sun") == "40"
   for _ in 0..2 { tab.click("Undo") }
   expect tally(tab) == ""

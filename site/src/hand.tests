@@ -27,9 +27,7 @@ test "a tap plants a shoot, but doesn't string a wire" {
 }
 
 test "a finger that trembles in one place doesn't string a wire" {
-  tab = open_empty()
-  tab.resize(360, 740)
-  wait(500ms)
+  tab = open_empty(screen: :small_phone)
   tab.finger_down(css("canvas"), 100.0, 100.0)
   for i in 1..=8 { tab.finger_move(css("canvas"), 100.0 + F64(i % 2), 100.0) }
   tab.finger_up()
@@ -49,17 +47,17 @@ test "a stroke shows as it's drawn, and is dropped by Escape or a change of tool
 
 test "a second finger doesn't draw, and an interrupted touch leaves nothing" {
   tab = open_empty()
-  sheet = css("canvas")
-  tab.finger_down(sheet, 100.0, 100.0)
-  tab.finger_down(sheet, 500.0, 100.0, finger: 2)
-  tab.finger_move(sheet, 500.0, 300.0, finger: 2)
+  canvas = css("canvas")
+  tab.finger_down(canvas, 100.0, 100.0)
+  tab.finger_down(canvas, 500.0, 100.0, finger: 2)
+  tab.finger_move(canvas, 500.0, 300.0, finger: 2)
   tab.finger_up(finger: 2)
-  tab.finger_move(sheet, 100.0, 300.0)
+  tab.finger_move(canvas, 100.0, 300.0)
   expect tally(tab) == ""
   tab.finger_up()
   expect tally(tab) == "1 wire"
-  tab.finger_down(sheet, 200.0, 100.0)
-  tab.finger_move(sheet, 200.0, 300.0)
+  tab.finger_down(canvas, 200.0, 100.0)
+  tab.finger_move(canvas, 200.0, 300.0)
   tab.cancel_touch()
   drag(tab, 900.0, 500.0, 900.0, 200.0)
   expect tally(tab) == "2 wires" and color_at(tab, 900.0, 300.0) == twine
@@ -182,9 +180,7 @@ test "Remove takes down a wire, or pulls up a vine" {
 }
 
 test "Remove pulls up a vine by its foot, even on a phone, where its wire is in reach too" {
-  tab = open_page()
-  tab.resize(360, 740)
-  wait(500ms)
+  tab = open_page(screen: :small_phone)
   tab.click("Remove")
   tap(tab, 120.0, 515.0)
   expect tally(tab).starts_with("6 wires · 5 vines")

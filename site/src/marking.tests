@@ -1,6 +1,6 @@
 // What Enter takes, with Snip or Remove in hand.
 import test_tabs { BrowserTab, css, wait }
-import ./helpers { bare_paper, color_at, drag, open_empty, point_at, tally, tap, twine }
+import ./helpers { bare_paper, color_at, drag, hold_key, open_empty, point_at, tally, tap, twine }
 import ./rules/point { toward }
 
 with test_tabs
@@ -42,9 +42,7 @@ test "Enter that's held down doesn't take what it has just marked" {
   tab = open_empty()
   drag(tab, 600.0, 700.0, 600.0, 300.0)
   for key in ["4", "escape"] { tab.press(key) }
-  tab.key_down("enter")
-  tab.key_repeat("enter")
-  tab.key_up("enter")
+  hold_key(tab, "enter", repeats: 1)
   expect tally(tab) == "1 wire" and color_at(tab, 600.0, 400.0) == red
 }
 
@@ -60,10 +58,7 @@ fn Gesture.make(self, tab: BrowserTab) {
     :miss => point_at(tab, 900.0, 500.0)
     :leave => tab.hover(css("h1"))
     :click => tap(tab, 900.0, 500.0)
-    :touch => {
-      tab.finger_down(css("canvas"), 20.0, 300.0)
-      tab.finger_up()
-    }
+    :touch => tap(tab, 26.0, 400.0, device: :finger)
     :arrows => for key in ["left", "right"] { tab.press(key) }
     :escape => tab.press("escape")
     :enter => check_enter(tab)

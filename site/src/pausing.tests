@@ -1,6 +1,6 @@
 // What a pause keeps, through a reload and in other tabs.
 import test_tabs { BrowserTab, becomes_true, wait }
-import ./helpers { color_at, drag, open_page, saved_svg, status, spell, tally, tap, twine }
+import ./helpers { color_at, drag, open_page, saved_svg, spell, status, tally, tap, twine }
 
 with test_tabs
 

@@ -1,9 +1,11 @@
 // When a frame or a name asks before it replaces the garden, and what each answer does.
 import test_tabs { BrowserTab, css, role, wait }
 import ./helpers {
-  drag, is_asking, open_drawing, open_empty, open_page, saved_svg, spell, tally, tap,
+  Device, drag, hold_key, is_asking, open_drawing, open_empty, open_page, saved_svg, spell, stroke,
+  tally, tap,
 }
 import ./rules/frames { Frame }
+import ./rules/point { Point }
 
 with test_tabs
 
@@ -83,14 +85,12 @@ test "a key that's held on a frame opens the question, and doesn't answer it" {
   key = each("enter", "space")
   tab = open_drawing()
   tab.focus("Wreath")
-  tab.key_down(key)
-  for _ in 0..3 { tab.key_repeat(key) }
-  tab.key_up(key)
+  hold_key(tab, key)
   expect is_asking(tab) and tab.is_focused("Keep it") and tally(tab).starts_with("1 wire · 1 vine")
 }
 
 test "a double click or tap doesn't answer, though Replace opens right under it" {
-  is_touch = each(false, true)
+  device = each(Device.all)
   tab = open_drawing()
   tab.resize(360, 1050)
   tab.click("Empty")
@@ -98,15 +98,14 @@ test "a double click or tap doesn't answer, though Replace opens right under it"
   tab.click("Keep it")
   wait(1s)
   expect frame.overlaps(answer)
-  (x, y) = (10.0, answer.y + answer.height / 2.0 - frame.y)
-  if is_touch {
-    tab.finger_down("Empty", x, y)
-    tab.finger_up()
+  on_frame = Point(10.0, answer.y + answer.height / 2.0 - frame.y)
+  on_answer = on_frame + Point(frame.x - answer.x, frame.y - answer.y)
+  if device == :finger {
+    stroke(tab, device, "Empty", on_frame, on_frame)
     wait(150ms)
-    tab.finger_down("Replace", frame.x + x - answer.x, frame.y + y - answer.y)
-    tab.finger_up()
+    stroke(tab, device, "Replace", on_answer, on_answer)
   } else {
-    tab.point_at("Empty", x, y)
+    tab.point_at("Empty", on_frame.x, on_frame.y)
     tab.double_click("Empty")
   }
 
