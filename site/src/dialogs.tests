@@ -1,5 +1,5 @@
-// Closing a dialog does nothing to whatever lies behind it. On a desktop's screen, the dialogs'
-// buttons lie over the sheet.
+// Closing a dialog, which does nothing to whatever lies behind it. On a desktop's screen, the
+// dialogs' buttons lie over the sheet.
 import test_tabs { BrowserTab, css, role, wait }
 import ./helpers { Device, drag, is_asking, open_empty, open_page, saved_svg, stroke, tally, tap }
 import ./rules/point { Point }
@@ -21,6 +21,14 @@ fn click_twice(tab: BrowserTab, target: Str, gap: Duration) {
   wait(gap)
   tab.pointer_down()
   tab.pointer_up()
+}
+
+test "the help opens and closes" {
+  tab = open_page()
+  tab.click("Help")
+  expect tab.is_visible(css("dialog"))
+  tab.click("Close")
+  expect not tab.is_visible(css("dialog"))
 }
 
 test "a double click on Keep it leaves the wire behind it, which a later click takes down" {

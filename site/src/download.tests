@@ -1,3 +1,4 @@
+// Save PNG and Save SVG.
 import test_tabs
 import ./helpers { open_empty, open_page, saved_svg, tally }
 

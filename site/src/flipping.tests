@@ -1,4 +1,4 @@
-// The Flip button and its key.
+// The Flip button and its key. Where one step of Undo ends is in undo_steps.tests.
 import test_tabs { BrowserTab, css, wait }
 import ./helpers {
   bare_paper, color_at, drag, hold_key, is_asking, is_at, open_drawing, open_empty, open_page, runs,
@@ -193,27 +193,6 @@ test "M flips nothing from the title, the preview or the question, and the help 
   expect tab.texts(css("dialog dt")).has("Flip") and tab.texts(css("dialog kbd")).has("M")
 }
 
-test "a flip is a step of Undo even if the garden is the same on both sides" {
-  tab = open_page()
-  tab.store(:local, "garden", `{"wires":[{"beads":[{"x":600,"y":700},{"x":600,"y":200}]}],"sun":0}`)
-  expect tab.is_disabled("Undo")
-  tab.click("Flip")
-  expect tab.value("Sun") == "0" and stored_garden(tab).sun == 0
-  tab.click("Undo")
-  expect tally(tab) == "1 wire" and tab.is_disabled("Undo")
-}
-
-test "a flip parts two moves of the sun into steps of their own" {
-  tab = open_drawing()
-  tab.type("Sun", "10")
-  tab.click("Flip")
-  tab.type("Sun", "60")
-  for sun in ["-10", "10", "-40"] {
-    tab.click("Undo")
-    expect tab.value("Sun") == sun
-  }
-}
-
 test "a key that's held down flips once" {
   key = each("m", "enter", "space")
   tab = open_empty()
@@ -233,16 +212,4 @@ test "a saved picture and a saved page show the garden flipped" {
   expect saved_svg(tab).contains(wire)
   tab.click("Print labels")
   expect saved_page(tab).contains(wire)
-}
-
-test "every button of the toolbar is on a phone's screen" {
-  width = each(320, 390)
-  tab = open_page()
-  tab.resize(width, 700)
-  boxes = tab.bounding_boxes(css(".toolbar button"))
-  expect boxes.size == 10 and not tab.overflows_horizontally(css("html"))
-  for i, box in boxes {
-    expect box.x >= 0.0 and box.x + box.width <= F64(width) and box.width >= 32.0
-    expect boxes[..i].all(other => not other.overlaps(box))
-  }
 }

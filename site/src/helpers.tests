@@ -40,6 +40,17 @@ pub fn open_drawing() -> BrowserTab {
   tab
 }
 
+// Two vines, on wires at 400 and 800, which are full grown and paused.
+pub fn open_two_vines() -> BrowserTab {
+  tab = open_empty()
+  tab.click("Pause")
+  for x in [400.0, 800.0] { drag(tab, x, 600.0, x, 200.0) }
+  tab.click("Shoot")
+  for x in [400.0, 800.0] { drag(tab, x, 720.0, x, 620.0) }
+  tab.click("Finish growing")
+  tab
+}
+
 // Working on it.
 
 pub type Device = mouse | finger

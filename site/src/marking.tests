@@ -38,6 +38,15 @@ test "Enter removes the wire that's red, and if none is, shows where the keys ar
   expect tally(tab) == "1 wire" and color_at(tab, 300.0, 400.0) == twine
 }
 
+test "Enter that's held down removes only what was previewed" {
+  tab = open_empty()
+  for x in [595.0, 610.0] { drag(tab, x, 700.0, x, 300.0) }
+  tab.click("Remove")
+  tab.press_in(css("canvas"), "up")
+  hold_key(tab, "enter", repeats: 1)
+  expect tally(tab) == "1 wire" and color_at(tab, 610.0, 400.0) == twine
+}
+
 test "Enter that's held down doesn't take what it has just marked" {
   tab = open_empty()
   drag(tab, 600.0, 700.0, 600.0, 300.0)

@@ -1,3 +1,4 @@
+// Frames, names and the settings beside the sheet.
 import test_tabs { BrowserTab, role }
 import ./art/paper { Paper }
 import ./helpers {

@@ -1,6 +1,8 @@
-// What a pause keeps, through a reload and in other tabs.
+// Pausing, and what a pause keeps through a reload and in other tabs.
 import test_tabs { BrowserTab, becomes_true, wait }
-import ./helpers { color_at, drag, open_page, saved_svg, spell, status, tally, tap, twine }
+import ./helpers {
+  color_at, drag, open_empty, open_page, saved_svg, spell, status, tally, tap, twine,
+}
 
 with test_tabs
 
@@ -12,6 +14,19 @@ fn open_paused_wreath() -> BrowserTab {
   tab.click("Pause")
   expect tally(tab).ends_with("leaves")
   tab
+}
+
+test "nothing grows during a pause, and growth can be skipped" {
+  tab = open_empty()
+  tab.click("Pause")
+  tab.click("Wreath")
+  wait(3s)
+  expect tally(tab) == "2 wires · 2 vines" and status(tab) == "Paused"
+  tab.click("Resume")
+  wait(3s)
+  expect tally(tab).ends_with("leaves")
+  tab.click("Finish growing")
+  expect status(tab) == "Full grown" and tab.is_disabled("Finish growing")
 }
 
 test "a paused wreath comes back as it lay, and then ends as one that was never paused" {

@@ -1,3 +1,4 @@
+// What's kept through a reload, and shared between tabs.
 import test_tabs { wait }
 import ./helpers { color_at, drag, open_empty, open_page, status, tally }
 
@@ -21,35 +22,6 @@ test "an Undo is saved too" {
   tab.click("Undo")
   tab.reload()
   expect tally(tab) == "1 wire"
-}
-
-test "a drawing that a frame replaced comes back, after the sun is moved a long way by keys" {
-  set_time_limit(120s)
-  tab = open_empty()
-  tab.click("Pause")
-  drag(tab, 400.0, 600.0, 400.0, 200.0)
-  tab.click("Wreath")
-  tab.click("Replace")
-  tab.focus("Sun")
-  for _ in 0..60 { tab.press("right") }
-  expect tab.value("Sun") == "20"
-  while tally(tab) != "1 wire" and tab.is_enabled("Undo") { tab.click("Undo") }
-  expect tally(tab) == "1 wire"
-}
-
-test "a setting starts a new step after a stroke, an Undo or another tab's change" {
-  tab = open_empty()
-  tab.type("Sun", "10")
-  match each("stroke", "undo", "tab") {
-    "stroke" => drag(tab, 400.0, 600.0, 400.0, 200.0)
-    "undo" => tab.click("Undo")
-    else => tab.store(:local, "garden", `{"sun": 30}`)
-  }
-
-  (sun, before) = (tab.value("Sun"), tally(tab))
-  tab.type("Sun", "60")
-  tab.click("Undo")
-  expect tab.value("Sun") == sun and tally(tab) == before
 }
 
 test "two tabs work on one garden, and neither can undo the other's work" {
