@@ -4,6 +4,7 @@ import ./helpers {
   bare_paper, color_at, drag, hold_key, is_asking, is_at, open_drawing, open_empty, open_page, runs,
   saved_page, saved_svg, spell, status, stored_garden, tally, tap, twine,
 }
+import ./rules/helpers as rule_helpers { bunches }
 import ./rules/point { Point }
 
 with test_tabs
@@ -38,11 +39,6 @@ fn open_snipped_plant() -> BrowserTab {
   tab
 }
 
-fn cones_of(tab: BrowserTab) -> List<(Int, Point)> {
-  stored_garden(tab).vines.stems
-    .flat_map(stem => stem.nodes.filter_map(node => node.bunch.map(it => (Int(it.count), it.at))))
-}
-
 test "a full-grown plant crosses over with its cones, and stays full grown" {
   tab = open_snipped_plant()
   tab.click("Flip")
@@ -50,12 +46,14 @@ test "a full-grown plant crosses over with its cones, and stays full grown" {
   expect first_stem(tab) is [foot, .., end]
     and is_at(foot, 900.0, 750.0)
     and is_at(end, 841.0, 545.0)
-  expect cones_of(tab).any(((count, at)) => count == 1 and is_at(at, 911.0, 525.0))
-  expect cones_of(tab).any(((count, at)) => count == 3 and is_at(at, 773.0, 540.0))
+  hung = bunches(stored_garden(tab))
+  expect hung.any(bunch => bunch.count == 1 and is_at(bunch.at, 911.0, 525.0))
+  expect hung.any(bunch => bunch.count == 3 and is_at(bunch.at, 773.0, 540.0))
 }
 
 fn places(tab: BrowserTab) -> List<Point> {
-  stored_garden(tab).vines.stems.flat_map(stem => stem.points()) + cones_of(tab).map(it => it.1)
+  garden = stored_garden(tab)
+  garden.vines.stems.flat_map(stem => stem.points()) + bunches(garden).map(bunch => bunch.at)
 }
 
 test "a second flip puts everything back, and each is one step of Undo" {

@@ -1,18 +1,11 @@
 import ../rules/frames { Frame }
+import ../rules/helpers { one_vine }
 import ../rules/path
 import ../rules/shears
 import ../rules/stem { Node, Place }
 import ../rules/sweep { Sweep }
 import ../rules/tips
 import ./figures
-
-fn one_vine() -> Garden {
-  var garden = Garden {}
-  garden.add_wire([Point(400.0, 600.0), Point(400.0, 250.0)])
-  garden.plant([Point(397.0, 700.0), Point(397.0, 610.0)], vigor: 0)
-  garden.finish_growing()
-  garden
-}
 
 test "strands that cross to the left are drawn over the wire, and those that cross back under it" {
   var is_over_wire = false, over = 0, under = 0

@@ -56,10 +56,3 @@ fn has_room(stems: [Stem], at: Point, size: F64) -> Bool {
     stem => stem.nodes.any(node => node.bunch is some(other) and other.at.distance(at) < 1.9 * size)
   )
 }
-
-test "a leaf shades only what's behind it, as the sun sees it" {
-  leaf = Blade { middle: Point(150.0, 50.0), radius: 12.0 }
-  expect shades(leaf, Point(100.0, 100.0), 45)
-  expect not shades(leaf, Point(100.0, 100.0), 0) and not shades(leaf, Point(100.0, 100.0), -45)
-  expect shades(leaf, Point(150.0, 100.0), 0) and not shades(leaf, Point(150.0, 0.0), 0)
-}

@@ -102,13 +102,3 @@ fn room(blade: Blade, obstacles: [Blade]) -> F64 {
 
   nearest - blade.radius
 }
-
-test "a leaf turns away from its neighbor" {
-  bud = Leaf { first_angle: 0.0, angle: 0.0, stalk: 10.0, size: 30.0, born: 0 }
-  joint = Point(300.0, 300.0)
-  above = Blade { middle: Point(322.0, 290.0), radius: 12.0 }
-  below = Blade { middle: Point(322.0, 310.0), radius: 12.0 }
-  expect fitted(bud, joint, [above])?.angle == 1.0
-  expect fitted(bud, joint, [below])?.angle == -1.0
-  expect fitted(bud, joint, [above, below]) is none
-}

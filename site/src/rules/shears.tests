@@ -1,21 +1,7 @@
 import ./frames { Frame }
+import ./helpers { one_vine, upright, wires_held, work }
 import ./path
 import ./tally { Tally }
-
-// Two wires, 110 apart, with a vine on the left one.
-fn one_vine() -> Garden {
-  var garden = Garden {}
-  for x in [400.0, 510.0] { garden.add_wire([Point(x, 600.0), Point(x, 250.0)]) }
-  garden.plant([Point(400.0, 700.0), Point(400.0, 630.0)], vigor: 0)
-  garden.finish_growing()
-  garden
-}
-
-fn holds(stem: Stem, wire: Size) -> Bool { stem.nodes.any(node => node.grip?.wire == wire) }
-
-fn work(edit garden: Garden, job: Job?) {
-  (job else panic("there's nothing there")).carry_out(edit garden)
-}
 
 test "a snip wakes two side shoots, and one of them reaches the bare wire" {
   var garden = one_vine()
@@ -23,7 +9,7 @@ test "a snip wakes two side shoots, and one of them reaches the bare wire" {
   garden.finish_growing()
   [parent, left, right] = garden.vines.stems else panic("there should be three stems")
   expect parent.nodes.all(node => node.at.y > 445.0) and parent.nodes.any(node => node.at.y < 460.0)
-  expect left.parent == right.parent and not holds(left, 1) and holds(right, 1)
+  expect left.parent == right.parent and not wires_held(left).has(1) and wires_held(right).has(1)
 }
 
 test "a joint's buds wake only once, and a cut below the first joint wakes none" {
@@ -58,7 +44,7 @@ test "a vine whose wire is taken down will climb a new one" {
   work(edit garden, removal_at(garden, Point(403.0, 400.0), 15.0))
   garden.finish_growing()
   expect garden.wires.map(wire => wire.beads.size) == [0, 101]
-    and not holds(garden.vines.stems[0], 0)
+    and not wires_held(garden.vines.stems[0]).has(0)
   garden.add_wire([Point(380.0, 600.0), Point(300.0, 250.0)])
   garden.finish_growing()
   expect garden.vines.stems[0].nodes.any(
@@ -71,7 +57,7 @@ test "a joint that grows in place of a lost one has buds of its own" {
   cut = Place { stem: 0, node: 46 }
   work(edit garden, :snip(cut))
   work(edit garden, :take_down(0))
-  garden.add_wire([Point(400.0, 600.0), Point(400.0, 250.0)])
+  garden.add_wire(upright(400.0))
   garden.finish_growing()
   work(edit garden, :snip(cut))
   expect garden.vines.stems[3..].map(stem => stem.parent?.node) == [39, 39]
@@ -81,7 +67,7 @@ test "a joint that outlives its wire and its side shoots stays used" {
   var garden = one_vine()
   work(edit garden, :snip(Place { stem: 0, node: 25 }))
   for stem in [1, 2] { work(edit garden, :snip(Place { stem, node: 0 })) }
-  garden.add_wire([Point(300.0, 600.0), Point(300.0, 250.0)])
+  garden.add_wire(upright(300.0))
   work(edit garden, :take_down(2))
   expect bud_below(garden.vines, Place { stem: 0, node: 24 })?.node == 9
 }
@@ -115,7 +101,7 @@ test "any job, at any moment, takes just what it said it would" (jobs: List<(Boo
 test "cones form where a vine that's pulled up had cast its shade" {
   var garden = Garden { sun: -70 }
   for x in [400.0, 480.0] {
-    garden.add_wire([Point(x, 600.0), Point(x, 250.0)])
+    garden.add_wire(upright(x))
     garden.plant([Point(x, 700.0), Point(x, 610.0)], vigor: 0)
   }
 
@@ -130,7 +116,7 @@ test "a side shoot reaches the next wire from any part of the coil" {
   var garden = one_vine()
   work(edit garden, :snip(Place { stem: 0, node: each(45, 55, 65, 75, 85, 95) }))
   garden.finish_growing()
-  expect holds(garden.vines.stems[2], 1)
+  expect wires_held(garden.vines.stems[2]).has(1)
 }
 
 // A vine that has outgrown its wire. Its feeler curves from (462, 180) to (446, 124).
@@ -160,7 +146,7 @@ test "a snipped tip doesn't wake for a new wire" {
   stump = first_curve(garden)
   garden.add_wire([Point(400.0, 110.0), Point(520.0, 110.0)])
   garden.finish_growing()
-  expect first_curve(garden) == stump and not holds(garden.vines.stems[0], 1)
+  expect first_curve(garden) == stump and not wires_held(garden.vines.stems[0]).has(1)
   expect stump[stump.size - 1].distance(Point(450.0, 128.0)) <= 6.0
 }
 

@@ -2,7 +2,8 @@ type Age = Int where 0 <= it <= 400
 
 const root = Point(300.0, 300.0)
 
-fn upright(x: F64) -> Wire { Wire.along([Point(x, 400.0), Point(x, 100.0)]) }
+// An upright wire, which passes the root on its right.
+fn wire_at(x: F64) -> Wire { Wire.along([Point(x, 400.0), Point(x, 100.0)]) }
 
 test "all that a feeler can touch is within its reach" (age: Age, heading: u8, swing: u8) {
   sweep = Sweep { heading: F64(heading), swing: F64(swing), age }
@@ -22,15 +23,15 @@ test "a feeler can't swing past a wire without touching it" (age: Age) {
 
 test "a feeler that lies across two wires takes the one nearer its root" {
   feeler = path.evened([root, Point(360.0, 300.0)]).map(at => Probe { at, radius: touch_distance })
-  far_first = supports_near([upright(350.0), upright(320.0)], root, none)
-  near_first = supports_near([upright(320.0), upright(350.0)], root, none)
+  far_first = supports_near([wire_at(350.0), wire_at(320.0)], root, none)
+  near_first = supports_near([wire_at(320.0), wire_at(350.0)], root, none)
   expect first_touch(feeler, far_first)?.support.wire == 1
   expect first_touch(feeler, near_first)?.support.wire == 0
-  expect first_touch(feeler, supports_near([upright(366.0)], root, none)) is none
+  expect first_touch(feeler, supports_near([wire_at(366.0)], root, none)) is none
 }
 
 test "only the stretch that a stem is holding is left out of its supports" {
-  wires = [upright(300.0), upright(301.0)]
+  wires = [wire_at(300.0), wire_at(301.0)]
   held = Grip { wire: 0, bead: 29, way: :forward, hour: 0 }
   left = supports_near(wires, root, held)
   missing = supports_near(wires, root, none).filter(support => not left.has(support))
