@@ -23,6 +23,34 @@ fn click_twice(tab: BrowserTab, target: Str, gap: Duration) {
   tab.pointer_up()
 }
 
+// In pixels from the window's corner.
+fn middle_of(tab: BrowserTab, target: Str) -> Point {
+  box = tab.bounding_box(target)
+  Point(box.x + box.width / 2.0, box.y + box.height / 2.0)
+}
+
+// A hand wanders as it presses in one place, and a finger more than a mouse.
+fn press_repeatedly(tab: BrowserTab, device: Device, place: Point, times: Int) {
+  wander = Point(if device == :finger { 15.0 } else { 4.0 }, 0.0)
+  for i in 0..times {
+    front = css(if tab.is_visible(css("dialog")) { "dialog[open]" } else { "html" })
+    box = tab.bounding_box(front)
+    at = place - Point(box.x, box.y) + wander * F64(i % 2)
+    stroke(tab, device, front, at, at)
+    wait(300ms)
+  }
+
+  wait(1s)
+}
+
+// All that the page shows and keeps, and whether the focus is back on the dialog's opener. That may
+// have brought up its tooltip, which any press puts away, and so does Escape.
+fn state(tab: BrowserTab, opener: Str) -> (Text, List<Text?>, Bool) {
+  tab.press("escape")
+  kept = tab.stored_keys(:local).map(key => tab.stored(:local, key))
+  (tab.screen(), kept, tab.is_focused(role(:button, opener)))
+}
+
 test "the help opens and closes" {
   tab = open_page()
   tab.click("Help")
@@ -63,34 +91,6 @@ test "a double click on the preview's Close plants nothing, though two on the sh
   expect tally(tab).starts_with("6 wires · 6 vines")
   for _ in 0..2 { tap(tab, 1100.0, 700.0) }
   expect tally(tab).starts_with("6 wires · 8 vines")
-}
-
-// In pixels from the window's corner.
-fn middle_of(tab: BrowserTab, target: Str) -> Point {
-  box = tab.bounding_box(target)
-  Point(box.x + box.width / 2.0, box.y + box.height / 2.0)
-}
-
-// A hand wanders as it presses in one place, and a finger more than a mouse.
-fn press_repeatedly(tab: BrowserTab, device: Device, place: Point, times: Int) {
-  wander = Point(if device == :finger { 15.0 } else { 4.0 }, 0.0)
-  for i in 0..times {
-    front = css(if tab.is_visible(css("dialog")) { "dialog[open]" } else { "html" })
-    box = tab.bounding_box(front)
-    at = place - Point(box.x, box.y) + wander * F64(i % 2)
-    stroke(tab, device, front, at, at)
-    wait(300ms)
-  }
-
-  wait(1s)
-}
-
-// All that the page shows and keeps, and whether the focus is back on the dialog's opener. That may
-// have brought up its tooltip, which any press puts away, and so does Escape.
-fn state(tab: BrowserTab, opener: Str) -> (Text, List<Text?>, Bool) {
-  tab.press("escape")
-  kept = tab.stored_keys(:local).map(key => tab.stored(:local, key))
-  (tab.screen(), kept, tab.is_focused(role(:button, opener)))
 }
 
 test "however a dialog is closed, and whatever is behind it, three presses do just what one does" {

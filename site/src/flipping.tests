@@ -11,6 +11,39 @@ with test_tabs
 
 fn first_stem(tab: BrowserTab) -> List<Point> { stored_garden(tab).vines.stems[0].points() }
 
+const snipped_tally = "1 vine · 2 side shoots · 15 leaves · 4 cones"
+
+fn open_snipped_plant() -> BrowserTab {
+  tab = open_empty()
+  tab.click("Shoot")
+  drag(tab, 300.0, 750.0, 400.0, 400.0)
+  for step in ["Finish growing", "Snip"] { tab.click(step) }
+  tap(tab, 360.0, 540.0)
+  tab.click("Finish growing")
+  expect tally(tab) == snipped_tally
+  tab
+}
+
+fn stems_and_cones(tab: BrowserTab) -> List<Point> {
+  garden = stored_garden(tab)
+  garden.vines.stems.flat_map(stem => stem.points()) + bunches(garden).map(bunch => bunch.at)
+}
+
+// How far the tip is to the right of the end of its firm stem.
+fn lean(tab: BrowserTab) -> F64 {
+  stem = stored_garden(tab).vines.stems[0]
+  stem.points()[stem.point_count() - 1].x - stem.nodes[stem.nodes.size - 1].at.x
+}
+
+fn grow_for(tab: BrowserTab, time: Duration) {
+  tab.click("Resume")
+  wait(time)
+  tab.click("Pause")
+}
+
+// The words, with their places and styles.
+fn lettering(file: Str) -> Text { file.cut_text("<text ").1 else panic("there are no words") }
+
 test "wires and the sun cross over, and Remove finds a wire where it now is" {
   tab = open_empty()
   drag(tab, 200.0, 700.0, 400.0, 200.0)
@@ -26,19 +59,6 @@ test "wires and the sun cross over, and Remove finds a wire where it now is" {
   expect tally(tab) == "1 wire" and stored_garden(tab).wires[0].beads.is_empty()
 }
 
-const snipped_tally = "1 vine · 2 side shoots · 15 leaves · 4 cones"
-
-fn open_snipped_plant() -> BrowserTab {
-  tab = open_empty()
-  tab.click("Shoot")
-  drag(tab, 300.0, 750.0, 400.0, 400.0)
-  for step in ["Finish growing", "Snip"] { tab.click(step) }
-  tap(tab, 360.0, 540.0)
-  tab.click("Finish growing")
-  expect tally(tab) == snipped_tally
-  tab
-}
-
 test "a full-grown plant crosses over with its cones, and stays full grown" {
   tab = open_snipped_plant()
   tab.click("Flip")
@@ -51,16 +71,11 @@ test "a full-grown plant crosses over with its cones, and stays full grown" {
   expect hung.any(bunch => bunch.count == 3 and is_at(bunch.at, 773.0, 540.0))
 }
 
-fn places(tab: BrowserTab) -> List<Point> {
-  garden = stored_garden(tab)
-  garden.vines.stems.flat_map(stem => stem.points()) + bunches(garden).map(bunch => bunch.at)
-}
-
 test "a second flip puts everything back, and each is one step of Undo" {
   tab = open_snipped_plant()
-  (file, before) = (saved_svg(tab), places(tab))
+  (file, before) = (saved_svg(tab), stems_and_cones(tab))
   for _ in 0..2 { tab.click("Flip") }
-  after = places(tab)
+  after = stems_and_cones(tab)
   expect tab.value("Sun") == "-40" and tally(tab) == snipped_tally and after.size == before.size
   for i, was in before { expect after[i].distance(was) < 0.01 }
   tab.click("Undo")
@@ -69,18 +84,6 @@ test "a second flip puts everything back, and each is one step of Undo" {
   expect saved_svg(tab) == file
   tab.click("Redo")
   expect is_at(first_stem(tab)[0], 900.0, 750.0)
-}
-
-// How far the tip is to the right of the end of its firm stem.
-fn lean(tab: BrowserTab) -> F64 {
-  stem = stored_garden(tab).vines.stems[0]
-  stem.points()[stem.point_count() - 1].x - stem.nodes[stem.nodes.size - 1].at.x
-}
-
-fn grow_for(tab: BrowserTab, time: Duration) {
-  tab.click("Resume")
-  wait(time)
-  tab.click("Pause")
 }
 
 test "a paused tip leans the other way, here, after a reload and in another tab, and sweeps on" {
@@ -134,9 +137,6 @@ test "Wire, Shoot and Snip work on the garden as it now lies" {
   expect runs(tab, 1, 200.0, 700.0, 250.0, 200.0)
   expect is_at(stored_garden(tab).vines.stems[3].nodes[0].at, 200.0, 750.0)
 }
-
-// The words, with their places and styles.
-fn lettering(file: Str) -> Text { file.cut_text("<text ").1 else panic("there are no words") }
 
 test "a name in wire flips, the words don't, and a garden is as worked as it was" {
   tab = open_page()

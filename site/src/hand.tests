@@ -4,6 +4,12 @@ import ./helpers { bare_paper, color_at, drag, open_empty, point_at, status, tal
 
 with test_tabs
 
+fn stray_touch(tab: BrowserTab, is_canceled: Bool) {
+  tab.finger_down(css("canvas"), 600.0, 400.0)
+  tab.finger_move(css("canvas"), 700.0, 300.0)
+  if is_canceled { tab.cancel_touch() } else { tab.finger_up() }
+}
+
 test "a shoot that's flicked in beneath a wire climbs it" {
   tab = open_empty()
   drag(tab, 400.0, 550.0, 400.0, 200.0)
@@ -81,12 +87,6 @@ test "a palm that the device rejects doesn't drop the stroke that's being drawn"
   tab.cancel_touch()
   tab.pointer_up()
   expect tally(tab) == "1 wire"
-}
-
-fn stray_touch(tab: BrowserTab, is_canceled: Bool) {
-  tab.finger_down(css("canvas"), 600.0, 400.0)
-  tab.finger_move(css("canvas"), 700.0, 300.0)
-  if is_canceled { tab.cancel_touch() } else { tab.finger_up() }
 }
 
 test "a stray touch makes no difference to what any tool does" {

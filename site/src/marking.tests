@@ -15,6 +15,41 @@ fn is_ringed(tab: BrowserTab, x: F64, y: F64) -> Bool {
   }
 }
 
+// Every way to put a mark on the sheet, move it or take it off.
+type Gesture = point | miss | leave | click | touch | arrows | escape | enter
+
+// The keys are aimed at the second of these.
+const uprights = [300.0, 600.0]
+
+fn Gesture.make(self, tab: BrowserTab) {
+  match self {
+    :point => point_at(tab, 300.0, 500.0)
+    :miss => point_at(tab, 900.0, 500.0)
+    :leave => tab.hover(css("h1"))
+    :click => tap(tab, 900.0, 500.0)
+    :touch => tap(tab, 26.0, 400.0, device: :finger)
+    :arrows => for key in ["left", "right"] { tab.press(key) }
+    :escape => tab.press("escape")
+    :enter => check_enter(tab)
+  }
+}
+
+// This goes by the picture alone, and then puts back what was taken.
+fn check_enter(tab: BrowserTab) {
+  marked = uprights.map(x => color_at(tab, x, 400.0) == red)
+  before = tab.stored(:local, "garden")
+  tab.press("enter")
+  if marked.has(true) {
+    wait(1500ms)
+    expect uprights.map(x => color_at(tab, x, 400.0) == bare_paper) == marked
+    tab.press("ctrl+z")
+  } else {
+    expect is_ringed(tab, 600.0, 600.0)
+  }
+
+  expect tab.stored(:local, "garden") == before
+}
+
 test "Enter removes the wire that's red, and if none is, shows where the keys are aimed" {
   set_time_limit(120s)
   tab = open_empty()
@@ -53,41 +88,6 @@ test "Enter that's held down doesn't take what it has just marked" {
   for key in ["4", "escape"] { tab.press(key) }
   hold_key(tab, "enter", repeats: 1)
   expect tally(tab) == "1 wire" and color_at(tab, 600.0, 400.0) == red
-}
-
-// Every way to put a mark on the sheet, move it or take it off.
-type Gesture = point | miss | leave | click | touch | arrows | escape | enter
-
-// The keys are aimed at the second of these.
-const uprights = [300.0, 600.0]
-
-fn Gesture.make(self, tab: BrowserTab) {
-  match self {
-    :point => point_at(tab, 300.0, 500.0)
-    :miss => point_at(tab, 900.0, 500.0)
-    :leave => tab.hover(css("h1"))
-    :click => tap(tab, 900.0, 500.0)
-    :touch => tap(tab, 26.0, 400.0, device: :finger)
-    :arrows => for key in ["left", "right"] { tab.press(key) }
-    :escape => tab.press("escape")
-    :enter => check_enter(tab)
-  }
-}
-
-// This goes by the picture alone, and then puts back what was taken.
-fn check_enter(tab: BrowserTab) {
-  marked = uprights.map(x => color_at(tab, x, 400.0) == red)
-  before = tab.stored(:local, "garden")
-  tab.press("enter")
-  if marked.has(true) {
-    wait(1500ms)
-    expect uprights.map(x => color_at(tab, x, 400.0) == bare_paper) == marked
-    tab.press("ctrl+z")
-  } else {
-    expect is_ringed(tab, 600.0, 600.0)
-  }
-
-  expect tab.stored(:local, "garden") == before
 }
 
 test "after any two gestures, Enter takes all that's marked as going, and nothing else" {

@@ -8,6 +8,8 @@ import ./helpers {
 
 with test_tabs
 
+fn details_shown(tab: BrowserTab) -> List<Text> { lines_in(saved_svg(tab))[2..] }
+
 test "a frame takes the place of the name that the page opens with" {
   tab = open_page()
   expect color_at(tab, 120.0, 250.0) == twine and color_at(tab, 222.0, 395.0) == bare_paper
@@ -93,8 +95,6 @@ test "a dot that stands by itself has plain paper round it too" {
   tab.type("Subtitle", "·")
   expect color_at(tab, 605.0, 167.0) == bare_paper and color_at(tab, 605.0, 185.0) == twine
 }
-
-fn details_shown(tab: BrowserTab) -> List<Text> { lines_in(saved_svg(tab))[2..] }
 
 test "the details are saved in order, and last through a frame and a reload, in every tab" {
   set_time_limit(120s)

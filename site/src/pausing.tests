@@ -16,43 +16,6 @@ fn open_paused_wreath() -> BrowserTab {
   tab
 }
 
-test "nothing grows during a pause, and growth can be skipped" {
-  tab = open_empty()
-  tab.click("Pause")
-  tab.click("Wreath")
-  wait(3s)
-  expect tally(tab) == "2 wires · 2 vines" and status(tab) == "Paused"
-  tab.click("Resume")
-  wait(3s)
-  expect tally(tab).ends_with("leaves")
-  tab.click("Finish growing")
-  expect status(tab) == "Full grown" and tab.is_disabled("Finish growing")
-}
-
-test "a paused wreath comes back as it lay, and then ends as one that was never paused" {
-  set_time_limit(120s)
-  tab = open_paused_wreath()
-  paused = saved_svg(tab)
-  tab.reload()
-  wait(30s)
-  expect status(tab) == "Paused" and saved_svg(tab) == paused
-  tab.click("Resume")
-  expect becomes_true(30s, () => status(tab) == "Full grown")
-  resumed = saved_svg(tab)
-  for step in ["Wreath", "Finish growing"] { tab.click(step) }
-  expect saved_svg(tab) == resumed and resumed != paused
-}
-
-test "a wire that's strung during a pause is kept, and so is Resume" {
-  tab = open_paused_wreath()
-  drag(tab, 100.0, 700.0, 100.0, 200.0)
-  tab.reload()
-  expect color_at(tab, 100.0, 300.0) == twine and status(tab) == "Paused"
-  tab.click("Resume")
-  tab.reload()
-  expect status(tab) == "Climbing" and tally(tab).starts_with("3 wires")
-}
-
 // Every way to change the picture during a pause.
 type Change =
   | string
@@ -97,6 +60,43 @@ fn tap_with(tab: BrowserTab, tool: Str, x: F64, y: F64) {
 // All that shows of the garden.
 fn picture(tab: BrowserTab) -> (Text, Text, Text) {
   (status(tab), tab.value("Sun"), saved_svg(tab))
+}
+
+test "nothing grows during a pause, and growth can be skipped" {
+  tab = open_empty()
+  tab.click("Pause")
+  tab.click("Wreath")
+  wait(3s)
+  expect tally(tab) == "2 wires · 2 vines" and status(tab) == "Paused"
+  tab.click("Resume")
+  wait(3s)
+  expect tally(tab).ends_with("leaves")
+  tab.click("Finish growing")
+  expect status(tab) == "Full grown" and tab.is_disabled("Finish growing")
+}
+
+test "a paused wreath comes back as it lay, and then ends as one that was never paused" {
+  set_time_limit(120s)
+  tab = open_paused_wreath()
+  paused = saved_svg(tab)
+  tab.reload()
+  wait(30s)
+  expect status(tab) == "Paused" and saved_svg(tab) == paused
+  tab.click("Resume")
+  expect becomes_true(30s, () => status(tab) == "Full grown")
+  resumed = saved_svg(tab)
+  for step in ["Wreath", "Finish growing"] { tab.click(step) }
+  expect saved_svg(tab) == resumed and resumed != paused
+}
+
+test "a wire that's strung during a pause is kept, and so is Resume" {
+  tab = open_paused_wreath()
+  drag(tab, 100.0, 700.0, 100.0, 200.0)
+  tab.reload()
+  expect color_at(tab, 100.0, 300.0) == twine and status(tab) == "Paused"
+  tab.click("Resume")
+  tab.reload()
+  expect status(tab) == "Climbing" and tally(tab).starts_with("3 wires")
 }
 
 test "whatever is done during a pause, a reload brings back just that picture, still paused" {

@@ -9,6 +9,43 @@ import ./rules/point { Point }
 
 with test_tabs
 
+// Every way to work on a garden by hand, each of which does something to the first one.
+type Work = string | plant | snip | take_down | pull_up
+
+fn Work.do(self, tab: BrowserTab) {
+  (tool, x, y, to_y) = match self {
+    :string => ("Wire", 60.0, 700.0, 200.0)
+    :plant => ("Shoot", 60.0, 700.0, 700.0)
+    :snip => ("Snip", 120.0, 500.0, 500.0)
+    :take_down => ("Remove", 120.0, 250.0, 250.0)
+    :pull_up => ("Remove", 120.0, 515.0, 515.0)
+  }
+
+  tab.click(tool)
+  drag(tab, x, y, x, to_y)
+}
+
+// All that can be done to a garden without working on it.
+fn tend(tab: BrowserTab) {
+  tab.type("Sun", "30")
+  tab.type("Leaf size", "50")
+  tab.type("Words", "At the top")
+  tab.type("Title", "Ale")
+  tab.click("Stout")
+  for tool in ["Wire", "Snip", "Remove"] {
+    tab.click(tool)
+    tap(tab, 1150.0, 750.0)
+  }
+
+  wait(1s)
+  tab.click("Finish growing")
+}
+
+fn expect_question_and_keep(tab: BrowserTab) {
+  expect is_asking(tab)
+  tab.click("Keep it")
+}
+
 test "a frame asks before it replaces a drawing, and Keep it keeps it" {
   tab = open_drawing()
   drawing = saved_svg(tab)
@@ -157,43 +194,6 @@ test "a garden that was saved before the page kept track opens, and counts as wo
   expect tally(tab) == "1 wire" and tab.value("Sun") == "20"
   tab.click("Wreath")
   expect is_asking(tab)
-}
-
-// Every way to work on a garden by hand, each of which does something to the first one.
-type Work = string | plant | snip | take_down | pull_up
-
-fn Work.do(self, tab: BrowserTab) {
-  (tool, x, y, to_y) = match self {
-    :string => ("Wire", 60.0, 700.0, 200.0)
-    :plant => ("Shoot", 60.0, 700.0, 700.0)
-    :snip => ("Snip", 120.0, 500.0, 500.0)
-    :take_down => ("Remove", 120.0, 250.0, 250.0)
-    :pull_up => ("Remove", 120.0, 515.0, 515.0)
-  }
-
-  tab.click(tool)
-  drag(tab, x, y, x, to_y)
-}
-
-// All that can be done to a garden without working on it.
-fn tend(tab: BrowserTab) {
-  tab.type("Sun", "30")
-  tab.type("Leaf size", "50")
-  tab.type("Words", "At the top")
-  tab.type("Title", "Ale")
-  tab.click("Stout")
-  for tool in ["Wire", "Snip", "Remove"] {
-    tab.click(tool)
-    tap(tab, 1150.0, 750.0)
-  }
-
-  wait(1s)
-  tab.click("Finish growing")
-}
-
-fn expect_question_and_keep(tab: BrowserTab) {
-  expect is_asking(tab)
-  tab.click("Keep it")
 }
 
 test "after any work by hand, every frame and name asks, until that work is undone" {

@@ -7,6 +7,15 @@ import ./rules/point { Point }
 
 with test_tabs
 
+// The middle of the sun, and its radius. It runs from one end of its slider to the other.
+fn sun_of(tab: BrowserTab) -> (Point, F64) {
+  (box, slider) = (tab.bounding_box(sheet), tab.bounding_box("Sun"))
+  radius = slider.height / 2.0
+  share = ((tab.value("Sun").to_float() else panic("the sun is a number")) + 75.0) / 150.0
+  across = radius + share * (slider.width - slider.height)
+  (Point(slider.x - box.x + across, slider.y - box.y + radius), radius)
+}
+
 test "a wire can be strung from near the top edge, and the sun stays" {
   (screen, device, y) = each((Screen.desktop, Device.mouse, 20.0), (:phone, :finger, 60.0))
   tab = open_empty(screen: screen)
@@ -21,15 +30,6 @@ test "a tap with Remove near the top edge changes nothing" {
   border = saved_svg(tab)
   tap(tab, 900.0, 10.0)
   expect tab.value("Sun") == "-40" and saved_svg(tab) == border
-}
-
-// The middle of the sun, and its radius. It runs from one end of its slider to the other.
-fn sun_of(tab: BrowserTab) -> (Point, F64) {
-  (box, slider) = (tab.bounding_box(sheet), tab.bounding_box("Sun"))
-  radius = slider.height / 2.0
-  share = ((tab.value("Sun").to_float() else panic("the sun is a number")) + 75.0) / 150.0
-  across = radius + share * (slider.width - slider.height)
-  (Point(slider.x - box.x + across, slider.y - box.y + radius), radius)
 }
 
 test "wherever the sun is, a stroke from on it moves it, and one from anywhere else uses the tool" {

@@ -116,8 +116,3 @@ fn rounded_box(inset: F64, width: F64) -> Mark {
 
   :strand(Strand { points: points + [start], width, ink: :lettering, is_outlined: false })
 }
-
-test "long words are set smaller, and blank ones are left out" {
-  marks = Label { title: "a".repeat(20), subtitle: " " }.words(:middle)
-  expect marks is [:words(words)] and words.size.round() == 45.0
-}

@@ -4,17 +4,6 @@ fn lines_of(details: Details, place: WordsAt, bottle: Bottle? = none) -> List<Wo
   Label { details }.lines(:details, place, bottle)
 }
 
-test "the details take one line, or two where there isn't room for one" {
-  details = Details { strength: "5", volume: "500 ml", bottled: Date.of(2027, 1, 8) }
-  expect lines_of(details, each(:top, :bottom)).map(it => it.text)
-    == ["5.0% ABV · 500 ml · Bottled 8 Jan 2027"]
-  expect lines_of(details, :middle).map(it => it.text)
-    == ["5.0% ABV · 500 ml", "Bottled 8 Jan 2027"]
-  expect lines_of(Details { ..details, volume: "" }, :middle).map(it => it.text)
-    == ["5.0% ABV · Bottled 8 Jan 2027"]
-  expect lines_of(Details {}, :middle).is_empty()
-}
-
 // Five points on a label of 90 mm, in the sheet's units.
 const five_points = 5.0 * 25.4 / 72.0 * 1200.0 / 90.0
 
@@ -40,6 +29,22 @@ fn check_details(details: Details, place: WordsAt, bottle: Bottle) {
   first = label.lines(:details, place, Bottle { ..bottle, number: 1 })
   expect first
     == lines.map(it => Words { ..it, text: it.text.replace("No. {bottle.number} of", "No. 1 of") })
+}
+
+test "long words are set smaller, and blank ones are left out" {
+  marks = Label { title: "a".repeat(20), subtitle: " " }.words(:middle)
+  expect marks is [:words(words)] and words.size.round() == 45.0
+}
+
+test "the details take one line, or two where there isn't room for one" {
+  details = Details { strength: "5", volume: "500 ml", bottled: Date.of(2027, 1, 8) }
+  expect lines_of(details, each(:top, :bottom)).map(it => it.text)
+    == ["5.0% ABV · 500 ml · Bottled 8 Jan 2027"]
+  expect lines_of(details, :middle).map(it => it.text)
+    == ["5.0% ABV · 500 ml", "Bottled 8 Jan 2027"]
+  expect lines_of(Details { ..details, volume: "" }, :middle).map(it => it.text)
+    == ["5.0% ABV · Bottled 8 Jan 2027"]
+  expect lines_of(Details {}, :middle).is_empty()
 }
 
 test "the widest details fit between the subtitle and the rule, and are 5 points at 90 mm" {

@@ -7,6 +7,126 @@ import ../rules/sweep { Sweep }
 import ../rules/tips
 import ./figures
 
+fn expect_right_screw(garden: Garden, middle: Point, along: Point) {
+  // This goes by the marks alone: how far along the wire each crossing is, and which way it goes.
+  var crossings = List<(F64, Bool)>(), is_over_wire = false
+  for mark in whole(garden) {
+    is_over_wire = is_over_wire or mark is :strand(strand) and strand.ink == :twine
+    for line in bines([mark]) {
+      for i in 1..line.size {
+        was_right = (line[i - 1] - middle).dot(along.turned_right()) > 0.0
+        is_right = (line[i] - middle).dot(along.turned_right()) > 0.0
+        distance = (line[i] - middle).dot(along)
+        if was_right == is_right or distance < 2.0 { continue }
+        expect is_over_wire == was_right
+        crossings.push((distance, is_over_wire))
+      }
+    }
+  }
+
+  crossings.sort_by(it => it.0)
+  expect crossings.size == 12
+  for i in 1..crossings.size { expect crossings[i].1 != crossings[i - 1].1 }
+}
+
+// The lines of the stems in a picture. Stalks are thinner, or have no outline.
+fn bines(marks: [Mark]) -> List<List<Point>> {
+  marks.filter_map(mark => {
+    :strand(strand) = mark else return none
+    if strand.ink != :twine and strand.is_outlined and strand.width > 1.0 {
+      strand.points
+    } else {
+      none
+    }
+  })
+}
+
+fn bine_length(marks: [Mark]) -> F64 { bines(marks).sum(line => path.length(line)) }
+
+// Points round the edge of a stamp whose figure is made of cubic curves.
+fn edge_of(stamp: Stamp) -> List<Point> {
+  along = toward(stamp.angle) * (stamp.size / figures.length)
+  var edge = List<Point>()
+  for part in figures.parts_of(stamp.figure) {
+    words = part.path.replace("M", "").replace("C", " ").replace("Z", "")
+    numbers = words.split(' ').list().map(it => it.to_float() else panic("{it} isn't a number"))
+    points = numbers.chunks(2).map(it => stamp.at + along * it[0] + along.turned_right() * it[1])
+    for first in 0..points.size - 1 by 3 {
+      [a, b, c, d] = points[first..first + 4] else panic("a curve has four points")
+      for share in List.filled_by(10, i => F64(i) / 10.0) {
+        edge.push(path.on_curve(a, b, c, share).mix(path.on_curve(b, c, d, share), share))
+      }
+    }
+  }
+
+  edge
+}
+
+fn passes_through(line: [Point], at: Point) -> Bool {
+  any i in 1..line.size {
+    line[i - 1].distance(at) + at.distance(line[i]) < line[i - 1].distance(line[i]) + 1e-9
+  }
+}
+
+fn leaves_and_cones(marks: [Mark]) -> List<Mark> {
+  marks.filter(mark => mark is :stamp(stamp) and stamp.figure is :leaf(_, _) | :cone)
+}
+
+// After some growth, a tap on a stem, `back` quarters of a step from its end. With no `ticks`, the
+// garden is left to finish growing.
+data Tap { ticks: u8?, stem: u8, back: u8 }
+type Taps = List<Tap> where 1 <= it.size <= 5
+
+fn check_snip(edit garden: Garden, aim: Point) {
+  some(:snip(cut)) = shears.snip_at(garden, aim, 16.0) else panic("a tap on a stem missed it")
+  expect garden.vines.point(cut).distance(aim) <= 6.0
+
+  (before, going, stems) = (whole(garden), taken_by(:snip(cut), garden), garden.vines.stems.size)
+
+  // What goes begins with the step that leads to the cut.
+  expect bines(going).any(line => line[..2].has(garden.vines.point(cut)))
+  Job.snip(cut).carry_out(edit garden)
+  after = whole(garden)
+
+  // A new side shoot is one step long.
+  sprouted = F64(garden.vines.stems.size - stems) * path.spacing
+  expect bine_length(after + going).is_near(bine_length(before) + sprouted, 1e-6)
+  parts = bines(after + going)
+  expect bines(before).all(line => line.all(at => parts.any(part => passes_through(part, at))))
+
+  (had, has) = (leaves_and_cones(before), leaves_and_cones(after + going))
+  expect had.size == has.size and had.all(mark => has.has(mark))
+}
+
+fn wires_in(marks: [Mark]) -> List<List<Point>> {
+  marks.filter_map(mark => if mark is :strand(strand) and strand.ink == :twine {
+    strand.points
+  } else {
+    none
+  })
+}
+
+// The hop yard, in which a snipped vine has side shoots, and vines go on from wire to wire.
+fn snipped_yard() -> Garden {
+  var garden = Frame.hop_yard.planted()
+  for _ in 0..200 { garden.tick() }
+  Job.snip(Place { stem: 0, node: 55 }).carry_out(edit garden)
+  garden.finish_growing()
+  garden
+}
+
+fn stamps(garden: Garden) -> List<Stamp> {
+  whole(garden).filter_map(mark => if mark is :stamp(stamp) { stamp } else { none })
+}
+
+// Leaves and cones hang on these.
+fn stalks(garden: Garden) -> List<Point> {
+  whole(garden).flat_map(mark => {
+    :strand(strand) = mark else return []
+    if strand.is_outlined and strand.width > 1.0 { [] } else { strand.points }
+  })
+}
+
 test "strands that cross to the left are drawn over the wire, and those that cross back under it" {
   var is_over_wire = false, over = 0, under = 0
   for mark in whole(one_vine()) {
@@ -57,28 +177,6 @@ test "a vine that's flipped, before, while or after it winds, is painted as the 
   expect_right_screw(garden, Point(700.0, 400.0), Point(-along.x, along.y))
 }
 
-fn expect_right_screw(garden: Garden, middle: Point, along: Point) {
-  // This goes by the marks alone: how far along the wire each crossing is, and which way it goes.
-  var crossings = List<(F64, Bool)>(), is_over_wire = false
-  for mark in whole(garden) {
-    is_over_wire = is_over_wire or mark is :strand(strand) and strand.ink == :twine
-    for line in bines([mark]) {
-      for i in 1..line.size {
-        was_right = (line[i - 1] - middle).dot(along.turned_right()) > 0.0
-        is_right = (line[i] - middle).dot(along.turned_right()) > 0.0
-        distance = (line[i] - middle).dot(along)
-        if was_right == is_right or distance < 2.0 { continue }
-        expect is_over_wire == was_right
-        crossings.push((distance, is_over_wire))
-      }
-    }
-  }
-
-  crossings.sort_by(it => it.0)
-  expect crossings.size == 12
-  for i in 1..crossings.size { expect crossings[i].1 != crossings[i - 1].1 }
-}
-
 test "every leaf and every cone is drawn once" {
   garden = one_vine()
   nodes = garden.vines.stems[0].nodes
@@ -87,39 +185,6 @@ test "every leaf and every cone is drawn once" {
   cones = marks.count(mark => mark is :stamp(stamp) and stamp.figure is :cone)
   expect leaves > 0 and leaves == nodes.sum(node => node.leaves.size)
   expect cones > 0 and cones == nodes.sum(node => Int(node.bunch?.count else return 0))
-}
-
-// The lines of the stems in a picture. Stalks are thinner, or have no outline.
-fn bines(marks: [Mark]) -> List<List<Point>> {
-  marks.filter_map(mark => {
-    :strand(strand) = mark else return none
-    if strand.ink != :twine and strand.is_outlined and strand.width > 1.0 {
-      strand.points
-    } else {
-      none
-    }
-  })
-}
-
-fn bine_length(marks: [Mark]) -> F64 { bines(marks).sum(line => path.length(line)) }
-
-// Points round the edge of a stamp whose figure is made of cubic curves.
-fn edge_of(stamp: Stamp) -> List<Point> {
-  along = toward(stamp.angle) * (stamp.size / figures.length)
-  var edge = List<Point>()
-  for part in figures.parts_of(stamp.figure) {
-    words = part.path.replace("M", "").replace("C", " ").replace("Z", "")
-    numbers = words.split(' ').list().map(it => it.to_float() else panic("{it} isn't a number"))
-    points = numbers.chunks(2).map(it => stamp.at + along * it[0] + along.turned_right() * it[1])
-    for first in 0..points.size - 1 by 3 {
-      [a, b, c, d] = points[first..first + 4] else panic("a curve has four points")
-      for share in List.filled_by(10, i => F64(i) / 10.0) {
-        edge.push(path.on_curve(a, b, c, share).mix(path.on_curve(b, c, d, share), share))
-      }
-    }
-  }
-
-  edge
 }
 
 test "in any pose, a tip takes a wire that its picture touches on any side, and none that's clear" {
@@ -146,21 +211,6 @@ test "in any pose, a tip takes a wire that its picture touches on any side, and 
   }
 }
 
-fn passes_through(line: [Point], at: Point) -> Bool {
-  any i in 1..line.size {
-    line[i - 1].distance(at) + at.distance(line[i]) < line[i - 1].distance(line[i]) + 1e-9
-  }
-}
-
-fn leaves_and_cones(marks: [Mark]) -> List<Mark> {
-  marks.filter(mark => mark is :stamp(stamp) and stamp.figure is :leaf(_, _) | :cone)
-}
-
-// After some growth, a tap on a stem, `back` quarters of a step from its end. With no `ticks`, the
-// garden is left to finish growing.
-data Tap { ticks: u8?, stem: u8, back: u8 }
-type Taps = List<Tap> where 1 <= it.size <= 5
-
 test "any snip cuts where it's aimed, and parts the picture into its preview and what stays" (
   shoot_aside: u8,
   taps: Taps,
@@ -185,44 +235,6 @@ test "any snip cuts where it's aimed, and parts the picture into its preview and
   }
 }
 
-fn check_snip(edit garden: Garden, aim: Point) {
-  some(:snip(cut)) = shears.snip_at(garden, aim, 16.0) else panic("a tap on a stem missed it")
-  expect garden.vines.point(cut).distance(aim) <= 6.0
-
-  (before, going, stems) = (whole(garden), taken_by(:snip(cut), garden), garden.vines.stems.size)
-
-  // What goes begins with the step that leads to the cut.
-  expect bines(going).any(line => line[..2].has(garden.vines.point(cut)))
-  Job.snip(cut).carry_out(edit garden)
-  after = whole(garden)
-
-  // A new side shoot is one step long.
-  sprouted = F64(garden.vines.stems.size - stems) * path.spacing
-  expect bine_length(after + going).is_near(bine_length(before) + sprouted, 1e-6)
-  parts = bines(after + going)
-  expect bines(before).all(line => line.all(at => parts.any(part => passes_through(part, at))))
-
-  (had, has) = (leaves_and_cones(before), leaves_and_cones(after + going))
-  expect had.size == has.size and had.all(mark => has.has(mark))
-}
-
-fn wires_in(marks: [Mark]) -> List<List<Point>> {
-  marks.filter_map(mark => if mark is :strand(strand) and strand.ink == :twine {
-    strand.points
-  } else {
-    none
-  })
-}
-
-// The hop yard, in which a snipped vine has side shoots, and vines go on from wire to wire.
-fn snipped_yard() -> Garden {
-  var garden = Frame.hop_yard.planted()
-  for _ in 0..200 { garden.tick() }
-  Job.snip(Place { stem: 0, node: 55 }).carry_out(edit garden)
-  garden.finish_growing()
-  garden
-}
-
 test "Remove parts the picture into its preview and what stays" {
   job = each(Job.take_down(each(0..10)), :pull_up(Place { stem: each(0..8), node: 0 }))
   yard = snipped_yard()
@@ -241,18 +253,6 @@ test "Remove parts the picture into its preview and what stays" {
   expect bine_length(after + going).is_near(bine_length(before) + sprouted, 1e-6)
   (had, has) = (leaves_and_cones(before), leaves_and_cones(after + going))
   expect had.size == has.size and had.all(mark => has.has(mark))
-}
-
-fn stamps(garden: Garden) -> List<Stamp> {
-  whole(garden).filter_map(mark => if mark is :stamp(stamp) { stamp } else { none })
-}
-
-// Leaves and cones hang on these.
-fn stalks(garden: Garden) -> List<Point> {
-  whole(garden).flat_map(mark => {
-    :strand(strand) = mark else return []
-    if strand.is_outlined and strand.width > 1.0 { [] } else { strand.points }
-  })
 }
 
 test "at any age, a flip draws each leaf, cone and bud opposite, with its size and its color" {

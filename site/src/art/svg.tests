@@ -1,18 +1,5 @@
 import ../rules/point { Point, down }
 
-test "a figure is placed, turned and sized as its mark says" {
-  cone = Stamp { figure: :cone, at: Point(10.0, 20.0), angle: down, size: 25.0 }
-  file = document([:stamp(cone)], :pale, true)
-  expect file.contains("<g id='cone-0'>")
-  expect file.contains("href='#cone-0' transform='translate(10.0 20.0) rotate(90.0) scale(0.250)'")
-}
-
-test "a strand bends round its middle points" {
-  points = [Point(0.0, 0.0), Point(8.0, 0.0), Point(8.0, 8.0), Point(0.0, 8.0)]
-  file = document([:strand(Strand { points, width: 2.0, ink: :twine })], :pale, true)
-  expect file.contains("d='M0.0 0.0Q8.0 0.0 8.0 4.0Q8.0 8.0 0.0 8.0L0.0 8.0' stroke='#a9683a'")
-}
-
 // The words that a viewer shows for a file's one line of text.
 fn words_shown(file: Str) -> Text? {
   (tag, rest) = (try file.cut_text("<text ").1).cut('>')
@@ -33,6 +20,19 @@ fn words_shown(file: Str) -> Text? {
 
 fn is_allowed_in_xml(letter: Char) -> Bool {
   letter is '\t' | '\n' | '\r' | ' '..='\u{fffd}' or letter >= '\u{10000}'
+}
+
+test "a figure is placed, turned and sized as its mark says" {
+  cone = Stamp { figure: :cone, at: Point(10.0, 20.0), angle: down, size: 25.0 }
+  file = document([:stamp(cone)], :pale, true)
+  expect file.contains("<g id='cone-0'>")
+  expect file.contains("href='#cone-0' transform='translate(10.0 20.0) rotate(90.0) scale(0.250)'")
+}
+
+test "a strand bends round its middle points" {
+  points = [Point(0.0, 0.0), Point(8.0, 0.0), Point(8.0, 8.0), Point(0.0, 8.0)]
+  file = document([:strand(Strand { points, width: 2.0, ink: :twine })], :pale, true)
+  expect file.contains("d='M0.0 0.0Q8.0 0.0 8.0 4.0Q8.0 8.0 0.0 8.0L0.0 8.0' stroke='#a9683a'")
 }
 
 test "whatever the words are, the file is XML, and shows them as they were typed" (text: Text) {

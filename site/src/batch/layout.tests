@@ -9,6 +9,24 @@ fn corners(batch: Batch, page: Int) -> List<Text> {
   })
 }
 
+// A slow model of the layout, in millimetres. Labels are laid along a side, 10 from its ends and 3
+// apart, until the next won't fit, and are then moved to its middle.
+fn starts(size: F64, side: F64) -> List<F64> {
+  var found = List<F64>(), next = 10.0
+  while next + size <= side - 10.0 + 1e-9 {
+    found.push(next)
+    next += size + 3.0
+  }
+
+  spare = side - 10.0 - (next - 3.0)
+  found.map(it => it + spare / 2.0)
+}
+
+fn grid_by_hand(width: F64, height: F64, page: (F64, F64)) -> List<[F64; 4]> {
+  starts(height, page.1)
+    .flat_map(top => starts(width, page.0).map(left => [left, top, width, height]))
+}
+
 test "48 labels of 90 mm are turned on A4, nine to a page" {
   brew = batch(48, 90, :a4)
   expect brew.page_count() == 6
@@ -46,29 +64,11 @@ test "an exact fit counts, and a tie is upright" {
 
 expect batch(200, 190, :a4).page_count() == 100
 
-// The ticket's words, done slowly: labels are laid along a side until the next won't fit, and then
-// moved to its middle. Lengths are in millimetres.
-fn starts(size: F64, side: F64) -> List<F64> {
-  var found = List<F64>(), next = 10.0
-  while next + size <= side - 10.0 + 1e-9 {
-    found.push(next)
-    next += size + 3.0
-  }
-
-  spare = side - 10.0 - (next - 3.0)
-  found.map(it => it + spare / 2.0)
-}
-
-fn places(width: F64, height: F64, page: (F64, F64)) -> List<[F64; 4]> {
-  starts(height, page.1)
-    .flat_map(top => starts(width, page.0).map(left => [left, top, width, height]))
-}
-
 test "every width is laid out as it would be by hand" {
   (page_size, sides) = each((PageSize.a4, (210.0, 297.0)), (:letter, (215.9, 279.4)))
   for width in 40..=190 {
     (long, short) = (F64(width), F64(width) * 2.0 / 3.0)
-    (upright, turned) = (places(long, short, sides), places(short, long, sides))
+    (upright, turned) = (grid_by_hand(long, short, sides), grid_by_hand(short, long, sides))
     expected = if turned.size > upright.size { turned } else { upright }
     brew = batch(197, width, page_size)
     var bottle = 0

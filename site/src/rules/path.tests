@@ -1,3 +1,5 @@
+type Waver = Int where -15 <= it <= 15
+
 test "an evened line keeps its ends and has no long gaps" (corners: List<(u8, u8)>) {
   points = corners.map(((x, y)) => Point(F64(x), F64(y)))
   even = evened(points)
@@ -17,8 +19,6 @@ test "a bend is kept, and so is a stroke that doubles back" {
   doubled = tidied([Point(0.0, 0.0), Point(200.0, 0.0), Point(100.0, 0.0)])
   expect doubled.any(point => point.x > 190.0)
 }
-
-type Waver = Int where -15 <= it <= 15
 
 test "any stroke that isn't a tap leaves a line that can be seen" (wavers: List<(Waver, Waver)>) {
   stroke = wavers.map(((x, y)) => Point(F64(x), F64(y)))

@@ -3,6 +3,17 @@ import ./helpers { one_vine, upright, wires_held, work }
 import ./path
 import ./tally { Tally }
 
+// A vine that has outgrown its wire. Its feeler curves from (462, 180) to (446, 124).
+fn dozing_vine() -> Garden {
+  var garden = Frame.empty.planted()
+  garden.add_wire([Point(450.0, 700.0), Point(450.0, 200.0)])
+  garden.plant([Point(423.0, 483.0), Point(428.0, 443.0)])
+  garden.finish_growing()
+  garden
+}
+
+fn first_curve(garden: Garden) -> List<Point> { garden.vines.stems[0].points() }
+
 test "a snip wakes two side shoots, and one of them reaches the bare wire" {
   var garden = one_vine()
   work(edit garden, snip_at(garden, Point(400.0, 450.0), 15.0))
@@ -118,17 +129,6 @@ test "a side shoot reaches the next wire from any part of the coil" {
   garden.finish_growing()
   expect wires_held(garden.vines.stems[2]).has(1)
 }
-
-// A vine that has outgrown its wire. Its feeler curves from (462, 180) to (446, 124).
-fn dozing_vine() -> Garden {
-  var garden = Frame.empty.planted()
-  garden.add_wire([Point(450.0, 700.0), Point(450.0, 200.0)])
-  garden.plant([Point(423.0, 483.0), Point(428.0, 443.0)])
-  garden.finish_growing()
-  garden
-}
-
-fn first_curve(garden: Garden) -> List<Point> { garden.vines.stems[0].points() }
 
 test "a dozing tip is cut where it's aimed, and keeps its curve, leaves and cones below there" {
   aim = each(Point(450.0, 128.0), Point(465.0, 160.0))
