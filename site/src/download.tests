@@ -1,6 +1,6 @@
 // Save PNG and Save SVG.
 import test_tabs
-import ./helpers { open_empty, open_page, saved_svg, tally }
+import ./helpers { open_empty, open_page, saved_by, saved_svg, tally }
 
 with test_tabs
 
@@ -23,6 +23,19 @@ test "the paper can be left out" {
   expect saved_svg(tab).contains("fill='#1c1410'")
   tab.click("Leave out the paper")
   expect not saved_svg(tab).contains("fill='#1c1410'")
+}
+
+test "the files have their names, and a reload keeps the paper but not that it's left out" {
+  set_time_limit(120s)
+  tab = open_empty()
+  for step in ["Pause", "Stout", "Leave out the paper"] { tab.click(step) }
+  expect tab.is_checked("Leave out the paper")
+    and saved_by(tab, "Save SVG").name == "hops-label.svg"
+  for step in ["Print labels", "Next page"] { tab.click(step) }
+  expect saved_by(tab, "Save page").name == "hops-labels-page-2.svg"
+  tab.reload()
+  expect tab.attribute("Stout", "aria-pressed") == "true"
+    and not tab.is_checked("Leave out the paper")
 }
 
 test "the PNG is large enough to print" {

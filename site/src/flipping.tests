@@ -1,9 +1,6 @@
 // The Flip button and its key. Where one step of Undo ends is in undo_steps.tests.
 import test_tabs { BrowserTab, css, wait }
-import ./helpers {
-  bare_paper, color_at, drag, hold_key, is_asking, is_at, open_drawing, open_empty, open_page, runs,
-  saved_page, saved_svg, spell, status, stored_garden, tally, tap, twine,
-}
+import ./helpers { bare_paper, color_at, drag, hold_key, is_asking, is_at, open_drawing, open_empty, open_page, runs, saved_page, saved_svg, spell, status, stored_garden, tally, tap, twine }
 import ./rules/helpers as rule_helpers { bunches }
 import ./rules/point { Point }
 

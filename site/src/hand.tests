@@ -1,6 +1,8 @@
 // Drawing with Wire and Shoot, by mouse and by finger.
 import test_tabs { BrowserTab, css, wait }
-import ./helpers { bare_paper, color_at, drag, open_empty, point_at, status, tally, tap, twine }
+import ./helpers {
+  bare_paper, color_at, drag, open_empty, point_at, status, tally, tap, tap_with, twine,
+}
 
 with test_tabs
 
@@ -107,4 +109,32 @@ test "a stray touch makes no difference to what any tool does" {
   stray_touch(tab, is_canceled)
   tab.pointer_up()
   expect tab.stored(:local, "garden") == undisturbed
+}
+
+test "a wire that's longer than what's left is refused, and a shorter one is still strung" {
+  set_time_limit(120s)
+  refusal = "There isn't that much wire left. Remove some first."
+  tab = open_empty()
+  tab.click("Pause")
+  for _ in 0..34 { drag(tab, 100.0, 400.0, 1100.0, 400.0) }
+  expect tally(tab) == "34 wires" and not tab.is_visible(refusal)
+  drag(tab, 100.0, 400.0, 1100.0, 400.0)
+  expect tally(tab) == "34 wires" and tab.is_visible(refusal)
+  drag(tab, 100.0, 500.0, 900.0, 500.0)
+  expect tally(tab) == "35 wires"
+}
+
+test "a full garden refuses a shoot, until a vine is pulled up" {
+  set_time_limit(120s)
+  refusal = "The garden is full. Snip or remove a vine first."
+  tab = open_empty()
+  for step in ["Pause", "Shoot"] { tab.click(step) }
+  for _ in 0..49 { drag(tab, 100.0, 400.0, 1100.0, 400.0) }
+  expect tally(tab) == "49 vines" and not tab.is_visible(refusal)
+  tap(tab, 600.0, 700.0)
+  expect tally(tab) == "49 vines" and tab.is_visible(refusal)
+  tap_with(tab, "Remove", 100.0, 400.0)
+  expect tally(tab) == "48 vines"
+  tap_with(tab, "Shoot", 600.0, 700.0)
+  expect tally(tab) == "49 vines"
 }

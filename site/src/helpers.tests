@@ -89,6 +89,11 @@ pub fn tap(tab: BrowserTab, x: F64, y: F64, device: Device = :mouse) {
   drag(tab, x, y, x, y, device: device)
 }
 
+pub fn tap_with(tab: BrowserTab, tool: Str, x: F64, y: F64) {
+  tab.click(tool)
+  tap(tab, x, y)
+}
+
 pub fn point_at(tab: BrowserTab, x: F64, y: F64) {
   at = pixels(tab, x, y)
   tab.point_at(sheet, at.x, at.y)

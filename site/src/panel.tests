@@ -3,7 +3,7 @@ import test_tabs { BrowserTab, role }
 import ./art/paper { Paper }
 import ./helpers {
   bare_paper, color_at, drag, enter_details, is_asking, lines_in, open_empty, open_page, saved_svg,
-  status, tally, twine,
+  spell, status, tally, twine,
 }
 
 with test_tabs
@@ -17,11 +17,46 @@ test "a frame takes the place of the name that the page opens with" {
   expect color_at(tab, 120.0, 250.0) == bare_paper and color_at(tab, 222.0, 395.0) == twine
 }
 
+test "the first garden has its own leaf size, and grows the same each time" {
+  tab = open_page()
+  for step in ["Pause", "Finish growing"] { tab.click(step) }
+  expect tally(tab) == "6 wires · 6 vines · 152 leaves · 64 cones"
+    and tab.value("Leaf size") == "31"
+}
+
+test "each frame sets the leaf size and the words' place, and grows the same each time" {
+  set_time_limit(120s)
+  (frame, leaf_size, words_at, grown) = each(
+    ("Wreath", "42", "middle", "2 wires · 2 vines · 98 leaves · 29 cones"),
+    ("Border", "42", "middle", "4 wires · 4 vines · 141 leaves · 30 cones"),
+    ("Arch", "42", "middle", "4 wires · 4 vines · 135 leaves · 30 cones"),
+    ("Hop yard", "36", "bottom", "10 wires · 8 vines · 208 leaves · 44 cones"),
+    ("Empty", "42", "top", ""),
+  )
+
+  tab = open_page()
+  for step in ["Pause", frame] { tab.click(step) }
+  tab.press("f")
+  expect tally(tab) == grown
+  expect tab.value("Leaf size") == leaf_size and tab.value("Words") == words_at
+}
+
 test "a name is strung" {
   tab = open_page()
   tab.type("Name to spell", "i")
   tab.press("enter")
   expect color_at(tab, 600.0, 200.0) == twine and color_at(tab, 120.0, 250.0) == bare_paper
+}
+
+test "a name is strung alike in either case, and with either kind of apostrophe" {
+  tab = open_page()
+  tab.click("Pause")
+  spell(tab, "O’Hara")
+  expect tally(tab) == "13 wires · 13 vines"
+  curly = saved_svg(tab)
+  tab.click("Empty")
+  spell(tab, "o'hara")
+  expect saved_svg(tab) == curly
 }
 
 test "a name that can't be strung is explained, and the garden is kept" {

@@ -1,8 +1,6 @@
 // Pausing, and what a pause keeps through a reload and in other tabs.
 import test_tabs { BrowserTab, becomes_true, wait }
-import ./helpers {
-  color_at, drag, open_empty, open_page, saved_svg, spell, status, tally, tap, twine,
-}
+import ./helpers { color_at, drag, open_empty, open_page, saved_svg, spell, status, tally, tap_with, twine }
 
 with test_tabs
 
@@ -50,11 +48,6 @@ fn Change.make(self, tab: BrowserTab) {
     :undo => for step in ["Arch", "Undo"] { tab.click(step) }
     :redo => for step in ["Arch", "Undo", "Redo"] { tab.click(step) }
   }
-}
-
-fn tap_with(tab: BrowserTab, tool: Str, x: F64, y: F64) {
-  tab.click(tool)
-  tap(tab, x, y)
 }
 
 // All that shows of the garden.

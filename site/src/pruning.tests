@@ -1,9 +1,10 @@
 // Snip and Remove, with a pointer.
 import test_tabs { BrowserTab, wait }
 import ./helpers {
-  bare_paper, color_at, drag, open_empty, open_page, open_two_vines, point_at, saved_svg, tally,
-  tap, twine,
+  bare_paper, color_at, drag, open_empty, open_page, open_two_vines, point_at, saved_svg,
+  stored_garden, tally, tap, tap_with, twine,
 }
+import ./rules/point { Point }
 
 with test_tabs
 
@@ -52,6 +53,17 @@ test "a snip that misses, or slides off its vine, does nothing" {
   tap(tab, 600.0, 420.0)
   drag(tab, 400.0, 420.0, 600.0, 420.0)
   expect tally(tab) == before
+}
+
+test "of two vines in one place, Snip cuts the older" {
+  tab = open_empty()
+  for step in ["Pause", "Shoot"] { tab.click(step) }
+  for _ in 0..2 { drag(tab, 600.0, 700.0, 600.0, 500.0) }
+  younger = stored_garden(tab).vines.stems[1]
+  tap_with(tab, "Snip", 600.0, 600.0)
+  stems = stored_garden(tab).vines.stems
+  expect stems[0].points() is [.., end] and end.distance(Point(600.0, 602.0)) <= 4.0
+  expect stems[1] == younger and tally(tab) == "2 vines · 2 side shoots"
 }
 
 test "the preview of a snip on a tip rings that place, and withers nothing below it" {

@@ -1,8 +1,8 @@
 // What makes one step of Undo.
 import test_tabs
 import ./helpers {
-  bare_paper, color_at, drag, hold_key, open_drawing, open_empty, open_page, stored_garden, tally,
-  tap,
+  bare_paper, color_at, drag, hold_key, open_drawing, open_empty, open_page, saved_svg,
+  stored_garden, tally, tap,
 }
 
 with test_tabs
@@ -17,6 +17,23 @@ test "Undo and Redo go a stroke at a time, and back to the frame before" {
   expect tally(tab) == "2 wires" and tab.is_disabled("Redo")
   for _ in 0..3 { tab.press("ctrl+z") }
   expect tally(tab).starts_with("6 wires · 6 vines") and tab.is_disabled("Undo")
+}
+
+test "Undo goes back just 60 steps" {
+  set_time_limit(120s)
+  tab = open_page()
+  tab.click("Pause")
+  usual = saved_svg(tab)
+  tab.press("m")
+  flipped = saved_svg(tab)
+  for _ in 0..60 { tab.press("m") }
+  for _ in 0..60 {
+    expect tab.is_enabled("Undo")
+    tab.press("ctrl+z")
+  }
+
+  expect tab.is_disabled("Undo") and tab.value("Sun") == "40"
+  expect saved_svg(tab) == flipped and flipped != usual
 }
 
 test "a key that's held on any control makes one step, which Undo and Redo take whole" {
