@@ -3,6 +3,7 @@ import widgets/toasts
 import ./art/mark { Mark }
 import ./art/scene
 import ./rules/path { shortest_stroke }
+import ./rules/picking
 import ./rules/point { Point }
 import ./rules/shears { Job }
 import ./studio
@@ -27,8 +28,8 @@ pub var aim: Aim? = none
 
 // What the tool would do where it's aimed.
 pub live job: Job? = match (@tool, @aim) {
-  (:snip, some(aim)) => shears.snip_at(studio.garden, aim.at, aim.reach)
-  (:remove, some(aim)) => shears.removal_at(studio.garden, aim.at, aim.reach)
+  (:snip, some(aim)) => picking.snip_at(studio.garden, aim.at, aim.reach)
+  (:remove, some(aim)) => picking.removal_at(studio.garden, aim.at, aim.reach)
   else => none
 }
 

@@ -1,7 +1,7 @@
 import ../rules/frames { Frame }
 import ../rules/helpers { one_vine }
 import ../rules/path
-import ../rules/shears
+import ../rules/picking
 import ../rules/stem { Node, Place }
 import ../rules/sweep { Sweep }
 import ../rules/tips
@@ -78,7 +78,7 @@ data Tap { ticks: u8?, stem: u8, back: u8 }
 type Taps = List<Tap> where 1 <= it.size <= 5
 
 fn check_snip(edit garden: Garden, aim: Point) {
-  some(:snip(cut)) = shears.snip_at(garden, aim, 16.0) else panic("a tap on a stem missed it")
+  some(:snip(cut)) = picking.snip_at(garden, aim, 16.0) else panic("a tap on a stem missed it")
   expect garden.vines.point(cut).distance(aim) <= 6.0
 
   (before, going, stems) = (whole(garden), taken_by(:snip(cut), garden), garden.vines.stems.size)

@@ -3,7 +3,7 @@ import ./cones
 import ./frames { Frame }
 import ./helpers { Chores, Spot, at, bunches, work, young_tangle }
 import ./path
-import ./shears
+import ./picking
 import ./tally { Tally }
 
 // Every wire and every stem, as it's drawn.
@@ -82,7 +82,7 @@ test "a flipped plant has its foot, its stump and its cones in the matching plac
   var garden = Frame.empty.planted()
   garden.plant([Point(300.0, 750.0), Point(400.0, 400.0)])
   garden.finish_growing()
-  work(edit garden, shears.snip_at(garden, Point(360.0, 540.0), 16.0))
+  work(edit garden, picking.snip_at(garden, Point(360.0, 540.0), 16.0))
   garden.finish_growing()
   garden.flip()
   expect Tally(garden) == Tally { vines: 1, side_shoots: 2, leaves: 15, cones: 4 }

@@ -3,6 +3,7 @@ import ./cones { Sun }
 import ./garden { Garden }
 import ./leaves { LeafSize }
 import ./path
+import ./picking
 import ./point { Point }
 import ./shears { Job }
 import ./stem { Bunch, Stem }
@@ -82,8 +83,8 @@ pub fn Chore.do(self, edit garden: Garden) {
   match self {
     :string(a, b, c) => garden.add_wire(path.tidied([at(a), at(b), at(c)]))
     :plant(a, b) => garden.plant([at(a), at(b)], vigor: 120)
-    :snip(spot) => (shears.snip_at(garden, at(spot), 400.0) else return).carry_out(edit garden)
-    :remove(spot) => (shears.removal_at(garden, at(spot), 60.0) else return).carry_out(edit garden)
+    :snip(spot) => (picking.snip_at(garden, at(spot), 400.0) else return).carry_out(edit garden)
+    :remove(spot) => (picking.removal_at(garden, at(spot), 60.0) else return).carry_out(edit garden)
     :move_sun(sun) => garden.move_sun(sun)
     :resize_leaves(size) => garden.resize_leaves(size)
     :flip => garden.flip()

@@ -1,6 +1,8 @@
 import ./frames { Frame }
 import ./helpers { one_vine, upright, wires_held, work }
 import ./path
+import ./picking { removal_at, snip_at }
+import ./point { Point }
 import ./tally { Tally }
 
 // A vine that has outgrown its wire. Its feeler curves from (462, 180) to (446, 124).
@@ -30,16 +32,6 @@ test "a joint's buds wake only once, and a cut below the first joint wakes none"
   expect vines.stems.map(stem => stem.parent?.node) == [none, 39, 39, 29, 29]
   snip(edit vines, Place { stem: 0, node: 9 })
   expect vines.stems.map(stem => stem.nodes.size) == [9, 0, 0, 0, 0]
-}
-
-test "a snip on a feeler picks that point of it" {
-  var garden = Garden {}
-  garden.plant([Point(400.0, 700.0), Point(400.0, 630.0)])
-  garden.finish_growing()
-  stem = garden.vines.stems[0]
-  expect snip_at(garden, stem.feeler()[17], 5.0)
-    == :snip(Place { stem: 0, node: stem.nodes.size + 17 })
-  expect snip_at(garden, Point(600.0, 600.0), 15.0) is none
 }
 
 test "pulling up a side shoot takes its whole plant, and leaves the wires" {
@@ -186,10 +178,4 @@ test "a side shoot that's snipped as it sprouts is no longer counted" {
   work(edit garden, snip_at(garden, Point(450.0, 128.0), 15.0))
   work(edit garden, snip_at(garden, garden.vines.stems[1].feeler()[0], 15.0))
   expect Tally(garden).side_shoots == 1
-}
-
-test "a vine that's snipped just above its foot is no longer counted" {
-  var garden = one_vine()
-  work(edit garden, snip_at(garden, Point(400.0, 696.0), 15.0))
-  expect Tally(garden) == Tally { wires: 2 }
 }
