@@ -1,12 +1,15 @@
 // The Flip button and its key. Where one step of Undo ends is in undo_steps.tests.
 import test_tabs { BrowserTab, css, wait }
-import ./helpers { bare_paper, color_at, drag, hold_key, is_asking, is_at, open_drawing, open_empty, open_page, runs, saved_page, saved_svg, spell, status, stored_garden, tally, tap, twine }
-import ./rules/helpers as rule_helpers { bunches }
+import ./helpers {
+  bare_paper, color_at, drag, hold_key, is_asking, is_at, open_drawing, open_empty, open_page, runs,
+  saved_page, saved_svg, spell, status, stored_garden, tally, tap, twine,
+}
+import ./rules/helpers as rule_helpers { bunches, first_curve }
 import ./rules/point { Point }
 
 with test_tabs
 
-fn first_stem(tab: BrowserTab) -> List<Point> { stored_garden(tab).vines.stems[0].points() }
+fn first_stem(tab: BrowserTab) -> List<Point> { first_curve(stored_garden(tab)) }
 
 const snipped_tally = "1 vine · 2 side shoots · 15 leaves · 4 cones"
 

@@ -1,6 +1,8 @@
 // Pausing, and what a pause keeps through a reload and in other tabs.
 import test_tabs { BrowserTab, becomes_true, wait }
-import ./helpers { color_at, drag, open_empty, open_page, saved_svg, spell, status, tally, tap_with, twine }
+import ./helpers {
+  color_at, drag, open_empty, open_page, saved_svg, spell, status, tally, tap_with, twine,
+}
 
 with test_tabs
 

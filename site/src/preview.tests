@@ -1,6 +1,8 @@
 // Print labels: the preview, its saved page and its printout.
 import test_tabs { BrowserTab, becomes_true, css, role, wait }
-import ./helpers { enter_details, is_asking, lines_in, open_empty, open_page, saved_page, saved_svg, status, tally }
+import ./helpers {
+  enter_details, is_asking, lines_in, open_empty, open_page, saved_page, saved_svg, status, tally,
+}
 
 with test_tabs
 

@@ -1,6 +1,9 @@
 // When a frame or a name asks before it replaces the garden, and what each answer does.
 import test_tabs { BrowserTab, css, role, wait }
-import ./helpers { Device, drag, hold_key, is_asking, open_drawing, open_empty, open_page, saved_svg, spell, stroke, tally, tap }
+import ./helpers {
+  Device, drag, hold_key, is_asking, open_drawing, open_empty, open_page, saved_svg, spell, stroke,
+  tally, tap,
+}
 import ./rules/frames { Frame }
 import ./rules/point { Point }
 

@@ -5,7 +5,8 @@ import ./art/painter { Painter }
 import ./art/scene
 import ./hand { Aim }
 import ./rules/point { Point, sheet_width }
-import ./rules/shears { Job, bud_below }
+import ./rules/shears { Job }
+import ./rules/side_shoots { bud_below }
 import ./rules/wire { Wire }
 import ./studio
 

@@ -1,6 +1,8 @@
 // The sun, and the top of the sheet round it.
 import test_tabs { BrowserTab }
-import ./helpers { Device, Screen, drag, open_empty, open_page, pixels, runs, saved_svg, sheet, stroke, tally, tap }
+import ./helpers {
+  Device, Screen, drag, open_empty, open_page, pixels, runs, saved_svg, sheet, stroke, tally, tap,
+}
 import ./rules/point { Point }
 
 with test_tabs

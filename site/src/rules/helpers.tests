@@ -1,5 +1,6 @@
 // Helpers that the tests of the rules and of the art share.
 import ./cones { Sun }
+import ./frames { Frame }
 import ./garden { Garden }
 import ./leaves { LeafSize }
 import ./path
@@ -34,6 +35,15 @@ pub fn one_vine() -> Garden {
   var garden = Garden {}
   for x in [400.0, 510.0] { garden.add_wire(upright(x)) }
   garden.plant(line(400.0, 700.0, 400.0, 630.0), vigor: 0)
+  garden.finish_growing()
+  garden
+}
+
+// A vine that has outgrown its wire. Its feeler curves from (462, 180) to (446, 124).
+pub fn dozing_vine() -> Garden {
+  var garden = Frame.empty.planted()
+  garden.add_wire([Point(450.0, 700.0), Point(450.0, 200.0)])
+  garden.plant([Point(423.0, 483.0), Point(428.0, 443.0)])
   garden.finish_growing()
   garden
 }
@@ -110,6 +120,9 @@ pub fn wires_held(stem: Stem) -> List<Int> {
 
   held
 }
+
+// All that the first stem is drawn through.
+pub fn first_curve(garden: Garden) -> List<Point> { garden.vines.stems[0].points() }
 
 pub fn bunches(garden: Garden) -> List<Bunch> {
   garden.vines.stems.flat_map(stem => stem.nodes.filter_map(node => node.bunch))

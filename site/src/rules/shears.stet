@@ -1,7 +1,7 @@
 // Snipping a vine, pulling one up, and taking down a wire.
-import math { pi }
 import ./garden { Garden }
-import ./stem { Node, Place, Stem, is_joint }
+import ./side_shoots { are_side_shoots, bud_below, side_shoot }
+import ./stem { Place, Stem }
 import ./sweep { Sweep }
 import ./tips
 import ./vines { Vines, foot_bears_its_plant, is_beyond, root_of }
@@ -138,18 +138,6 @@ spec fn Job.leaves(self, was: Stem, size: Size, now: Stem) -> Bool {
   }
 }
 
-// Whether these are two bare shoots that sweep from a bud, or if there's no bud, nothing.
-spec fn are_side_shoots(shoots: [Stem], vines: Vines, woken: Place?) -> Bool {
-  bud = woken else return shoots.is_empty()
-  vines.is_drawn(bud) and shoots.size == 2 and every shoot in shoots {
-    shoot.parent == bud
-      and shoot.tip is :searching(search)
-      and search.sweep.leaving == vines.stems[bud.stem].nodes.get(bud.node)?.grip
-      and shoot.nodes is [foot]
-      and identical(foot, Node { at: vines.point(bud) })
-  }
-}
-
 spec fn marks_standing_buds(was: Vines, now: Vines) -> Bool {
   now.stems.size == was.stems.size
     and every index, stem in was.stems { now.stems[index].parent == now.standing(stem.parent) }
@@ -231,13 +219,6 @@ fn snip(edit vines: Vines, cut: Place) {
     identical(vines.stems[index], (old vines).stems[index].cut_to(size))
   }
 
-  claim every index in (old vines).stems.size..vines.stems.size {
-    vines.stems[index].parent is some(bud) and bud.stem == cut.stem and bud.node < cut.node
-  }
-
-  claim vines.stems.size
-    == (old vines).stems.size + (if bud_below(old vines, cut) is none { 0 } else { 2 })
-
   claim are_side_shoots(vines.stems[(old vines).stems.size..], old vines, bud_below(old vines, cut))
 
   woken = bud_below(vines, cut)
@@ -245,43 +226,6 @@ fn snip(edit vines: Vines, cut: Place) {
   bud = woken else return
   vines.add(side_shoot(vines, bud, -1.0))
   vines.add(side_shoot(vines, bud, 1.0))
-}
-
-spec fn is_unused_joint(vines: Vines, place: Place) -> Bool {
-  is_joint(place.node) and every stem in vines.stems { stem.parent != place }
-}
-
-// The nearest joint below a cut that has never had side shoots.
-pub fn bud_below(vines: Vines, cut: Place) -> Place? {
-  claim if result is some(bud) {
-    bud.stem == cut.stem and bud.node < cut.node and is_unused_joint(vines, bud)
-  }
-
-  claim every node in 0..cut.node {
-    if is_unused_joint(vines, Place { ..cut, node }) { result is some(bud) and node <= bud.node }
-  }
-
-  for node in reverse 0..cut.node {
-    bud = Place { stem: cut.stem, node }
-    if is_joint(node) and not vines.stems.any(stem => stem.parent == bud) { return bud }
-  }
-
-  none
-}
-
-// A side shoot swings outward first, so that it doesn't fall straight back on its parent's wire.
-fn side_shoot(vines: Vines, bud: Place, side: F64) -> Stem {
-  joint = vines.node(bud)
-
-  // The parent's heading is taken over a whole turn, so that its weaving doesn't skew the shoots.
-  below = vines.stems[bud.stem].nodes[max(bud.node - 12, 0)]
-  sweep = Sweep {
-    heading: (joint.at - below.at).angle() + side,
-    swing: if side > 0.0 { 0.0 } else { pi },
-    leaving: joint.grip,
-  }
-
-  Stem { parent: bud, nodes: [Node { at: joint.at }], tip: tips.search(sweep, 22), vigor: 120 }
 }
 
 // The stems that held the wire go back to searching from where they found it.

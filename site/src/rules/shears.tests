@@ -1,38 +1,10 @@
 import ./frames { Frame }
-import ./helpers { one_vine, upright, wires_held, work }
+import ./helpers { dozing_vine, first_curve, one_vine, upright, wires_held, work }
 import ./path
 import ./picking { removal_at, snip_at }
 import ./point { Point }
+import ./stem { Node }
 import ./tally { Tally }
-
-// A vine that has outgrown its wire. Its feeler curves from (462, 180) to (446, 124).
-fn dozing_vine() -> Garden {
-  var garden = Frame.empty.planted()
-  garden.add_wire([Point(450.0, 700.0), Point(450.0, 200.0)])
-  garden.plant([Point(423.0, 483.0), Point(428.0, 443.0)])
-  garden.finish_growing()
-  garden
-}
-
-fn first_curve(garden: Garden) -> List<Point> { garden.vines.stems[0].points() }
-
-test "a snip wakes two side shoots, and one of them reaches the bare wire" {
-  var garden = one_vine()
-  work(edit garden, snip_at(garden, Point(400.0, 450.0), 15.0))
-  garden.finish_growing()
-  [parent, left, right] = garden.vines.stems else panic("there should be three stems")
-  expect parent.nodes.all(node => node.at.y > 445.0) and parent.nodes.any(node => node.at.y < 460.0)
-  expect left.parent == right.parent and not wires_held(left).has(1) and wires_held(right).has(1)
-}
-
-test "a joint's buds wake only once, and a cut below the first joint wakes none" {
-  var vines = one_vine().vines
-  snip(edit vines, Place { stem: 0, node: 46 })
-  snip(edit vines, Place { stem: 0, node: 44 })
-  expect vines.stems.map(stem => stem.parent?.node) == [none, 39, 39, 29, 29]
-  snip(edit vines, Place { stem: 0, node: 9 })
-  expect vines.stems.map(stem => stem.nodes.size) == [9, 0, 0, 0, 0]
-}
 
 test "pulling up a side shoot takes its whole plant, and leaves the wires" {
   var garden = one_vine()
@@ -53,26 +25,6 @@ test "a vine whose wire is taken down will climb a new one" {
   expect garden.vines.stems[0].nodes.any(
     node => node.grip?.wire == 2 and not node.leaves.is_empty()
   )
-}
-
-test "a joint that grows in place of a lost one has buds of its own" {
-  var garden = one_vine()
-  cut = Place { stem: 0, node: 46 }
-  work(edit garden, :snip(cut))
-  work(edit garden, :take_down(0))
-  garden.add_wire(upright(400.0))
-  garden.finish_growing()
-  work(edit garden, :snip(cut))
-  expect garden.vines.stems[3..].map(stem => stem.parent?.node) == [39, 39]
-}
-
-test "a joint that outlives its wire and its side shoots stays used" {
-  var garden = one_vine()
-  work(edit garden, :snip(Place { stem: 0, node: 25 }))
-  for stem in [1, 2] { work(edit garden, :snip(Place { stem, node: 0 })) }
-  garden.add_wire(upright(300.0))
-  work(edit garden, :take_down(2))
-  expect bud_below(garden.vines, Place { stem: 0, node: 24 })?.node == 9
 }
 
 test "any job, at any moment, takes just what it said it would" (jobs: List<(Bool, u8, u8, u8)>) {
@@ -115,13 +67,6 @@ test "cones form where a vine that's pulled up had cast its shade" {
   expect garden.vines.stems[1].nodes.count(node => node.bunch is not none) > shaded
 }
 
-test "a side shoot reaches the next wire from any part of the coil" {
-  var garden = one_vine()
-  work(edit garden, :snip(Place { stem: 0, node: each(45, 55, 65, 75, 85, 95) }))
-  garden.finish_growing()
-  expect wires_held(garden.vines.stems[2]).has(1)
-}
-
 test "a dozing tip is cut where it's aimed, and keeps its curve, leaves and cones below there" {
   aim = each(Point(450.0, 128.0), Point(465.0, 160.0))
   var garden = dozing_vine()
@@ -161,21 +106,4 @@ test "a tip that's snipped as it sweeps keeps the bend that it had" {
   stump = first_curve(garden)
   expect 14.0 <= path.length(before) - path.length(stump) <= 26.0
   expect stump == before[..stump.size]
-}
-
-test "the side shoots of a snipped tip come from the nearest joint, even one on its feeler" {
-  (node, joint) = each((90, 89), (99, 89), (100, 99), (107, 99))
-  var garden = dozing_vine()
-  before = first_curve(garden)
-  work(edit garden, :snip(Place { stem: 0, node }))
-  [stump, left, right] = garden.vines.stems else panic("there should be three stems")
-  expect stump.points() == before[..node] and stump.tip is :resting
-  expect left.nodes[0].at == before[joint] and right.nodes[0].at == before[joint]
-}
-
-test "a side shoot that's snipped as it sprouts is no longer counted" {
-  var garden = dozing_vine()
-  work(edit garden, snip_at(garden, Point(450.0, 128.0), 15.0))
-  work(edit garden, snip_at(garden, garden.vines.stems[1].feeler()[0], 15.0))
-  expect Tally(garden).side_shoots == 1
 }
