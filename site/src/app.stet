@@ -9,15 +9,15 @@ import ./help { Help }
 import ./panel { Panel }
 import ./preview { Preview }
 import ./rules/garden { Garden }
-import ./rules/shears { Job }
+import ./rules/shears
 import ./rules/vines { Vines }
 import ./sheet { Sheet }
 import ./shield { Shield }
 import ./studio
 
 // No handler can cut or lengthen a stem except through the functions whose claims state the rules.
-claim never uses Vines.cut_to except [Job.carry_out]
-claim never uses Vines.extend except [Garden.tick, Garden.add_wire, Job.carry_out]
+claim never uses Vines.cut_to except [shears.carry_out]
+claim never uses Vines.extend except [Garden.tick, Garden.add_wire, shears.carry_out]
 
 // Nor can one flip the vines and leave their wires.
 claim never uses Vines.flip except [Garden.flip]

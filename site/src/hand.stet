@@ -2,10 +2,10 @@
 import widgets/toasts
 import ./art/mark { Mark }
 import ./art/scene
+import ./rules/jobs { Job }
 import ./rules/path { shortest_stroke }
 import ./rules/picking
 import ./rules/point { Point }
-import ./rules/shears { Job }
 import ./studio
 
 pub table Tool | hint: Str {

@@ -4,8 +4,8 @@ import ./art/mark { Mark, Strand }
 import ./art/painter { Painter }
 import ./art/scene
 import ./hand { Aim }
+import ./rules/jobs { Job }
 import ./rules/point { Point, sheet_width }
-import ./rules/shears { Job }
 import ./rules/side_shoots { bud_below }
 import ./rules/wire { Wire }
 import ./studio

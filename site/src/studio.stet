@@ -9,10 +9,11 @@ import ./art/label { Label }
 import ./rules/cones { Sun }
 import ./rules/frames { Frame }
 import ./rules/garden { Garden, WordsAt, ticks_per_second }
+import ./rules/jobs { Job }
 import ./rules/leaves { LeafSize }
 import ./rules/lettering
 import ./rules/point { Point }
-import ./rules/shears { Job }
+import ./rules/shears
 
 // The pause is saved with the garden, so that no tab gets one without the other. It isn't part of
 // the garden, or Undo would take it back. Flat lets a garden that was saved by itself be read too.
@@ -108,7 +109,7 @@ fn replace_garden(fresh: Garden) { change(it => it = Garden { ..fresh, sun: it.s
 
 pub fn add_wire(points: [Point]) { change(it => it.add_wire(points)) }
 pub fn plant(points: [Point]) { change(it => it.plant(points)) }
-pub fn carry_out(job: Job) { change(it => job.carry_out(edit it)) }
+pub fn carry_out(job: Job) { change(it => shears.carry_out(job, edit it)) }
 pub fn move_sun(sun: Sun) { adjust(:sun, it => it.move_sun(sun)) }
 pub fn resize_leaves(size: LeafSize) { adjust(:leaf_size, it => it.resize_leaves(size)) }
 pub fn move_words(place: WordsAt) { adjust(:words, it => it.words_at = place) }

@@ -1,8 +1,8 @@
 // Turns a garden into marks.
 import ../rules/chance { chance }
 import ../rules/garden { Garden, ticks_to_unfold }
+import ../rules/jobs { Job }
 import ../rules/point { Point, down, toward }
-import ../rules/shears { Job }
 import ../rules/stem { Bunch, Leaf, Stem }
 import ../rules/wire { Wire }
 import ./label { Label }

@@ -1,5 +1,5 @@
 import ../rules/frames { Frame }
-import ../rules/helpers { one_vine }
+import ../rules/helpers { one_vine, work }
 import ../rules/path
 import ../rules/picking
 import ../rules/stem { Node, Place }
@@ -85,7 +85,7 @@ fn check_snip(edit garden: Garden, aim: Point) {
 
   // What goes begins with the step that leads to the cut.
   expect bines(going).any(line => line[..2].has(garden.vines.point(cut)))
-  Job.snip(cut).carry_out(edit garden)
+  work(edit garden, :snip(cut))
   after = whole(garden)
 
   // A new side shoot is one step long.
@@ -110,7 +110,7 @@ fn wires_in(marks: [Mark]) -> List<List<Point>> {
 fn snipped_yard() -> Garden {
   var garden = Frame.hop_yard.planted()
   for _ in 0..200 { garden.tick() }
-  Job.snip(Place { stem: 0, node: 55 }).carry_out(edit garden)
+  work(edit garden, :snip(Place { stem: 0, node: 55 }))
   garden.finish_growing()
   garden
 }
@@ -240,7 +240,7 @@ test "Remove parts the picture into its preview and what stays" {
   yard = snipped_yard()
   (before, going) = (whole(yard), taken_by(job, yard))
   var garden = copy yard
-  job.carry_out(edit garden)
+  work(edit garden, job)
   after = whole(garden)
 
   expect wires_in(going).size == (if job is :take_down(_) { 1 } else { 0 })

@@ -1,6 +1,5 @@
 // A garden as a whole: when it's full, and after any run of work on it.
-import ./helpers { Chores, grown, shoot_at, upright, wires_touched, young_tangle }
-import ./shears
+import ./helpers { Chores, grown, shoot_at, upright, wires_touched, work, young_tangle }
 
 // A dozing shoot, on a sheet that a long stump fills.
 fn full_sheet() -> Garden {
@@ -49,7 +48,7 @@ test "on a full sheet, a new wire doesn't make a dozing tip vanish" {
 
 test "on a full sheet, a snip's side shoots can be seen" {
   var garden = full_sheet()
-  shears.Job.snip(Place { stem: 0, node: 50 }).carry_out(edit garden)
+  work(edit garden, :snip(Place { stem: 0, node: 50 }))
   garden.tick()
   expect garden.vines.stems[2..].map(stem => stem.points().size) == [2, 2]
 }

@@ -2,11 +2,12 @@
 import ./cones { Sun }
 import ./frames { Frame }
 import ./garden { Garden }
+import ./jobs { Job }
 import ./leaves { LeafSize }
 import ./path
 import ./picking
 import ./point { Point }
-import ./shears { Job }
+import ./shears
 import ./stem { Bunch, Stem }
 import ./wire { Wire }
 
@@ -49,7 +50,7 @@ pub fn dozing_vine() -> Garden {
 }
 
 pub fn work(edit garden: Garden, job: Job?) {
-  (job else panic("there's nothing there")).carry_out(edit garden)
+  shears.carry_out(job else panic("there's nothing there"), edit garden)
 }
 
 // Gardens that are generated.
@@ -93,8 +94,8 @@ pub fn Chore.do(self, edit garden: Garden) {
   match self {
     :string(a, b, c) => garden.add_wire(path.tidied([at(a), at(b), at(c)]))
     :plant(a, b) => garden.plant([at(a), at(b)], vigor: 120)
-    :snip(spot) => (picking.snip_at(garden, at(spot), 400.0) else return).carry_out(edit garden)
-    :remove(spot) => (picking.removal_at(garden, at(spot), 60.0) else return).carry_out(edit garden)
+    :snip(spot) => work(edit garden, picking.snip_at(garden, at(spot), 400.0) else return)
+    :remove(spot) => work(edit garden, picking.removal_at(garden, at(spot), 60.0) else return)
     :move_sun(sun) => garden.move_sun(sun)
     :resize_leaves(size) => garden.resize_leaves(size)
     :flip => garden.flip()

@@ -1,7 +1,7 @@
 // What a tap with Snip or Remove means.
 import ./garden { Garden }
+import ./jobs { Job, just_above_foot }
 import ./point { Point }
-import ./shears { Job, just_above_foot }
 import ./stem { Place, Stem }
 import ./vines { Vines, root_of }
 import ./wire { Wire }

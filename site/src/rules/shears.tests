@@ -34,7 +34,7 @@ test "any job, at any moment, takes just what it said it would" (jobs: List<(Boo
     job = (if is_snip { snip_at(garden, at, 200.0) } else { removal_at(garden, at, 20.0) })
       else continue
     before = garden.vines
-    job.carry_out(edit garden)
+    carry_out(job, edit garden)
     for index, size in job.kept(before) {
       (was, now) = (before.stems[index], garden.vines.stems[index])
       if job is :take_down(_)
