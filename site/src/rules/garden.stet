@@ -4,6 +4,7 @@ import math { tau }
 import ./chance { chance }
 import ./cones { Sun }
 import ./flipping { is_flip_of }
+import ./growing { is_due }
 import ./leaves { LeafSize }
 import ./path
 import ./point { Point }
@@ -172,7 +173,7 @@ pub fn Garden.is_growing(self) -> Bool { @season() != :grown }
 // Whether a stem's tip has had its turn in a tick, and done as the rules ask.
 spec fn took_its_turn(was: Stem, now: Stem, wires: [Wire], clock: Int) -> Bool {
   now.nodes.size >= was.nodes.size
-    and tips.is_due(was, wires, clock, now.nodes[was.nodes.size..], now.tip)
+    and is_due(was, wires, clock, now.nodes[was.nodes.size..], now.tip)
 }
 
 // Whether a stem that has stopped is still drawn through all the points that it had.

@@ -47,7 +47,7 @@ pub fn Sweep.feeler(self, root: Point) -> List<Point> {
   feeler
 }
 
-// A part of a sweep, which touches any bead that's within `radius` of `at`.
+// A sweep feels for wire with probes. Each touches any bead that's within `radius` of `at`.
 pub data Probe { at: Point, radius: F64 }
 
 // A bud points the way of its feeler's last step.
@@ -60,7 +60,7 @@ pub fn bud_on(root: Point, feeler: [Point]) -> [Probe; 2] {
   ]
 }
 
-// All that feels for wire, in order from where the sweep starts.
+// In order, these are the end of the firm stem, each point of the feeler, and the bud's circles.
 pub fn Sweep.probes(self, root: Point) -> List<Probe> {
   feeler = @feeler(root)
   ([root] + feeler).map(at => Probe { at, radius: touch_distance }) + bud_on(root, feeler)
@@ -124,24 +124,24 @@ pub fn touches(probe: Probe, support: Support) -> Bool {
   probe.at.distance(support.at) <= probe.radius
 }
 
-// A sweep meets `support` with its probe number `along`.
-pub data Touch { along: Size, support: Support }
+// `probe` is the number of the probe that touched, where 0 is the end of the firm stem.
+pub data Touch { probe: Size, support: Support }
 
 // If a sweep touches several supports in one pose, the first is the one that's nearest its root.
 pub fn first_touch(probes: [Probe], supports: [Support]) -> Touch? {
   claim if result is some(touch) {
-    touch.along < probes.size
-      and touches(probes[touch.along], touch.support)
+    touch.probe < probes.size
+      and touches(probes[touch.probe], touch.support)
       and any support in supports { identical(support, touch.support) }
   }
 
-  claim every i in 0..(result?.along else probes.size) {
+  claim every i in 0..(result?.probe else probes.size) {
     every support in supports { not touches(probes[i], support) }
   }
 
-  for along, probe in probes {
+  for number, probe in probes {
     for support in supports {
-      if touches(probe, support) { return Touch { along, support } }
+      if touches(probe, support) { return Touch { probe: number, support } }
     }
   }
 

@@ -1,14 +1,15 @@
-// What a growing tip does in one tick of the garden's clock.
+// What a growing tip does in one tick of the garden's clock. growing.stet says what it has to do.
 import ./coil { Grip, Way }
+import ./growing { is_clear, is_due, meets, probe_count, takes_first_support }
 import ./path { spacing }
 import ./point { Point, toward, turn_between, up }
 import ./stem { Node, Search, Stem, Tip, is_wound_right, may_follow }
-import ./sweep { Support, Sweep, bud_on, first_touch, is_on_offer, supports_near, touch_distance }
+import ./sweep { Support, Sweep, first_touch, supports_near }
 import ./wire { Wire }
 
 const ticks_per_stretch = 4
-const ticks_per_grip = 2
-const ticks_per_curl = 3
+pub const ticks_per_grip = 2
+pub const ticks_per_curl = 3
 const curl_nodes = 13
 const beads_per_turn = 12
 
@@ -17,109 +18,6 @@ const steep_rise = 0.5
 
 // The nodes to add to a stem, and what its tip does next.
 pub data Step { nodes: List<Node> = [], tip: Tip }
-
-// Whether the rules let a stem gain the nodes `added` in this tick, and end it with `tip`. Only a
-// tip that has stopped, or is between two steps, may do nothing.
-pub spec fn is_due(stem: Stem, wires: [Wire], clock: Int, added: [Node], tip: Tip) -> Bool {
-  is_idle = added.is_empty() and identical(tip, stem.tip)
-  end = stem.nodes.last() else return is_idle
-  match stem.tip {
-    :searching(search) => if tip is :winding {
-      takes_first_support(search.sweep, end.at, wires, added)
-    } else {
-      is_clear(search.sweep, end.at, wires, part_count(search.sweep))
-        and holds_nothing(added)
-        and sweeps_on(search, tip)
-    }
-    :winding if clock % ticks_per_grip == 0 => {
-      if end.grip is some(grip) { winds_on(stem, grip, wires, added, tip) } else { is_idle }
-    }
-    :curling(left) if clock % ticks_per_curl == 0 => {
-      holds_nothing(added) and (tip is :resting or tip is :curling(less) and less < left)
-    }
-    else => is_idle
-  }
-}
-
-spec fn holds_nothing(nodes: [Node]) -> Bool {
-  every node in nodes { node.grip is none }
-}
-
-// A sweep's parts, in order, are the end of the firm stem, each point of the feeler, and the two
-// circles of the bud.
-spec fn part_count(sweep: Sweep) -> Int { 1 + sweep.feeler_size() + 2 }
-
-spec fn lies_against(sweep: Sweep, root: Point, along: Int, at: Point) -> Bool {
-  size = sweep.feeler_size()
-  if along == 0 { return root.distance(at) <= touch_distance }
-  if along <= size {
-    return sweep.feeler(root)[along - 1].distance(at) <= touch_distance
-  }
-
-  circle = bud_on(root, sweep.feeler(root))[along - size - 1]
-  circle.at.distance(at) <= circle.radius
-}
-
-// Whether a part of the sweep touches a bead that the tip may take.
-spec fn meets(sweep: Sweep, root: Point, wires: [Wire], along: Int, wire: Int, bead: Int) -> Bool {
-  0 <= along < part_count(sweep)
-    and is_on_offer(wires, root, sweep.leaving, wire, bead)
-    and lies_against(sweep, root, along, wires[wire].beads[bead])
-}
-
-// Whether the sweep's first `size` parts touch nothing.
-spec fn is_clear(sweep: Sweep, root: Point, wires: [Wire], size: Int) -> Bool {
-  every along in 0..size {
-    every wire in 0..wires.size {
-      every bead in 0..wires[wire].beads.size { not meets(sweep, root, wires, along, wire, bead) }
-    }
-  }
-}
-
-// The last new node holds a bead that the sweep touches, and it touches none nearer its root.
-spec fn takes_first_support(sweep: Sweep, root: Point, wires: [Wire], added: [Node]) -> Bool {
-  last = added.last() else return false
-  grip = last.grip else return false
-  holds_nothing(added[..added.size - 1])
-    and is_in_place(last, wires)
-    and any along in 0..part_count(sweep) {
-      meets(sweep, root, wires, along, grip.wire, grip.bead) and is_clear(sweep, root, wires, along)
-    }
-}
-
-// The sweep takes its very next pose, or once its time is up, dozes in the one that it has tried.
-spec fn sweeps_on(search: Search, tip: Tip) -> Bool {
-  if search.sweep.age >= search.dozes_at { return identical(tip, :dozing(search.sweep)) }
-  tip is :searching(next)
-    and next.sweep.age == search.sweep.age + 1
-    and identical(next.sweep.swing, search.sweep.swing)
-    and next.sweep.leaving == search.sweep.leaving
-    and next.dozes_at == search.dozes_at
-}
-
-// A vine takes the next step round its wire. It lets go only at the wire's end, and if it has
-// the vigor to sweep again, that last grip is the one that it's leaving.
-spec fn winds_on(stem: Stem, grip: Grip, wires: [Wire], added: [Node], tip: Tip) -> Bool {
-  if grip.wire < wires.size and 0 <= grip.bead + grip.way.step < wires[grip.wire].beads.size {
-    tip is :winding
-      and added is [node]
-      and node.grip is some(next)
-      and next.follows(grip)
-      and is_in_place(node, wires)
-  } else if stem.nodes.size > stem.vigor {
-    added.is_empty() and tip is :curling(_)
-  } else {
-    added.is_empty() and tip is :searching(next) and next.sweep.leaving == grip
-  }
-}
-
-// Whether a node holds a bead that's there, and lies where its grip says.
-spec fn is_in_place(node: Node, wires: [Wire]) -> Bool {
-  node.grip is some(grip)
-    and grip.wire < wires.size
-    and grip.bead < wires[grip.wire].beads.size
-    and identical(node.at, grip.position(wires[grip.wire]))
-}
 
 // Returns none if the stem has nothing to do in this tick.
 pub fn next_step(stem: Stem, stems: [Stem], wires: [Wire], clock: Int) -> Step? {
@@ -160,7 +58,7 @@ fn feel(search: Search, root: Point, stems: [Stem], wires: [Wire]) -> Step {
   claim if result.tip is :winding {
     takes_first_support(search.sweep, root, wires, result.nodes)
   } else {
-    is_clear(search.sweep, root, wires, part_count(search.sweep))
+    is_clear(search.sweep, root, wires, probe_count(search.sweep))
   }
 
   probes = search.sweep.probes(root)
@@ -168,13 +66,13 @@ fn feel(search: Search, root: Point, stems: [Stem], wires: [Wire]) -> Step {
   touch = first_touch(probes, supports) else return sweep_on(search, root)
   support = touch.support
 
-  // The probe that touched is the first of the sweep's parts to meet a wire.
-  prove meets(search.sweep, root, wires, touch.along, support.wire, support.bead)
-  prove is_clear(search.sweep, root, wires, touch.along)
+  // The probe that touched is the first to meet a wire.
+  prove meets(search.sweep, root, wires, touch.probe, support.wire, support.bead)
+  prove is_clear(search.sweep, root, wires, touch.probe)
 
-  onward = max(touch.along, 1)
+  onward = max(touch.probe, 1)
   way = better_way(support, toward((probes[onward].at - root).angle()), stems, wires[support.wire])
-  grip = Grip.first(wires, support.wire, support.bead, way, probes[touch.along].at)
+  grip = Grip.first(wires, support.wire, support.bead, way, probes[touch.probe].at)
   held = Node { at: grip.position(wires[support.wire]), grip }
 
   // The tip firms up as it lies, as far as the place where it touched. At least one node holds
