@@ -2,7 +2,7 @@
 import ./coil { Grip }
 import ./point { Point }
 import ./stem { Node, Search, Stem, Tip }
-import ./sweep { Sweep, bud_on, is_on_offer, touch_distance }
+import ./sweep { Support, Sweep, bud_on, is_on_offer, touch_distance }
 import ./tips { ticks_per_curl, ticks_per_grip }
 import ./wire { Wire }
 
@@ -81,6 +81,10 @@ pub spec fn takes_first_support(sweep: Sweep, root: Point, wires: [Wire], added:
     and any probe in 0..probe_count(sweep) {
       meets(sweep, root, wires, probe, grip.wire, grip.bead) and is_clear(sweep, root, wires, probe)
     }
+}
+
+pub spec fn ends_on(added: [Node], support: Support) -> Bool {
+  added.last()?.grip is some(grip) and grip.wire == support.wire and grip.bead == support.bead
 }
 
 // The sweep takes its very next pose, or once its time is up, dozes in the one that it has tried.

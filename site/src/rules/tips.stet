@@ -1,10 +1,12 @@
 // What a growing tip does in one tick of the garden's clock. growing.stet says what it has to do.
 import ./coil { Grip, Way }
-import ./growing { is_clear, is_due, meets, probe_count, takes_first_support }
+import ./growing {
+  ends_on, holds_nothing, is_clear, is_due, meets, probe_count, takes_first_support,
+}
 import ./path { spacing }
 import ./point { Point, toward, turn_between, up }
 import ./stem { Node, Search, Stem, Tip, is_wound_right, may_follow }
-import ./sweep { Support, Sweep, first_touch, supports_near }
+import ./sweep { Probe, Support, Sweep, Touch, first_touch, supports_near }
 import ./wire { Wire }
 
 const ticks_per_stretch = 4
@@ -48,39 +50,49 @@ fn feel(search: Search, root: Point, stems: [Stem], wires: [Wire]) -> Step {
     first_touch(search.sweep.probes(root), supports_near(wires, root, search.sweep.leaving))
   claim if found is some(touch) {
     result.tip is :winding
-      and result.nodes.last()?.grip is some(grip)
-      and grip.wire == touch.support.wire
-      and grip.bead == touch.support.bead
+      and takes_first_support(search.sweep, root, wires, result.nodes)
+      and ends_on(result.nodes, touch.support)
   } else {
-    result.tip is not :winding and every node in result.nodes { node.grip is none }
-  }
-
-  claim if result.tip is :winding {
-    takes_first_support(search.sweep, root, wires, result.nodes)
-  } else {
-    is_clear(search.sweep, root, wires, probe_count(search.sweep))
+    result.tip is not :winding
+      and is_clear(search.sweep, root, wires, probe_count(search.sweep))
+      and holds_nothing(result.nodes)
   }
 
   probes = search.sweep.probes(root)
   supports = supports_near(wires, root, search.sweep.leaving)
   touch = first_touch(probes, supports) else return sweep_on(search, root)
-  support = touch.support
 
   // The probe that touched is the first to meet a wire.
-  prove meets(search.sweep, root, wires, touch.probe, support.wire, support.bead)
+  prove meets(search.sweep, root, wires, touch.probe, touch.support.wire, touch.support.bead)
   prove is_clear(search.sweep, root, wires, touch.probe)
 
-  onward = max(touch.probe, 1)
-  way = better_way(support, toward((probes[onward].at - root).angle()), stems, wires[support.wire])
+  take_hold(touch, probes, stems, wires)
+}
+
+fn take_hold(touch: Touch, probes: [Probe], stems: [Stem], wires: [Wire]) -> Step {
+  support = touch.support
+  way = better_way(support, heading_toward(touch, probes), stems, wires[support.wire])
   grip = Grip.first(wires, support.wire, support.bead, way, probes[touch.probe].at)
   held = Node { at: grip.position(wires[support.wire]), grip }
 
-  // The tip firms up as it lies, as far as the place where it touched. At least one node holds
-  // nothing, to part the new coil from any that the stem has just left.
-  var nodes = probes[1..onward].map(probe => Node { at: probe.at })
-  if nodes.is_empty() { nodes.push(Node { at: root.mix(held.at, 0.5) }) }
+  var nodes = firmed_up(touch, probes, held.at)
   nodes.push(held)
   Step { nodes, tip: :winding }
+}
+
+// The way from the end of the firm stem to the probe that touched. If that end itself touched, it's
+// the way that the feeler sets out.
+fn heading_toward(touch: Touch, probes: [Probe]) -> Point {
+  ahead = if touch.probe == 0 { probes[1] } else { probes[touch.probe] }
+  toward((ahead.at - probes[0].at).angle())
+}
+
+// The tip firms up as it lies, between the end of the firm stem and the probe that touched. If no
+// probe is between those, it gets a node halfway to where it takes hold, since at least one has to
+// hold nothing, to part the new coil from any that the stem has just left.
+fn firmed_up(touch: Touch, probes: [Probe], held_at: Point) -> List<Node> {
+  if touch.probe <= 1 { return [Node { at: probes[0].at.mix(held_at, 0.5) }] }
+  probes[1..touch.probe].map(probe => Node { at: probe.at })
 }
 
 // The feeler swings on, and now and then the stem behind it lengthens. It bends toward the sky,
