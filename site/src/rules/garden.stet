@@ -108,7 +108,8 @@ pub fn Garden.plant(edit self, points: [Point], vigor: Size = 320) {
 
   var stem = Stem { nodes: path.evened(points).map(at => Node { at }), tip: :resting, vigor }
   heading = stem.heading_at(stem.nodes.size - 1)
-  stem.tip = tips.search(Sweep { heading, swing: tau * chance(@vines.stems.size) }, 90)
+  swing = tau * chance(@vines.stems.size)
+  stem.tip = tips.search(Sweep { heading, swing }, tips.planted_stretch)
   @vines.add(stem)
   @is_worked = true
 }

@@ -76,6 +76,9 @@ pub fn young_tangle() -> Garden {
   garden
 }
 
+// A sweep's age, in ticks.
+pub type Age = Int where 0 <= it <= 400
+
 // All that can happen to a garden.
 pub type Chore =
   | string(Spot, Spot, Spot)

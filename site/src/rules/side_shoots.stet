@@ -51,5 +51,6 @@ pub fn side_shoot(vines: Vines, bud: Place, side: F64) -> Stem {
     leaving: joint.grip,
   }
 
-  Stem { parent: bud, nodes: [Node { at: joint.at }], tip: tips.search(sweep, 22), vigor: 120 }
+  tip = tips.search(sweep, tips.side_shoot_stretch)
+  Stem { parent: bud, nodes: [Node { at: joint.at }], tip, vigor: 120 }
 }

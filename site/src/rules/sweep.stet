@@ -19,8 +19,9 @@ const swing_per_tick = 0.065
 // The bud fans out beyond the feeler, so it feels for wire in two wider circles, which cover it.
 const bud_radii = [6.0, 7.7]
 
-// How far from its root a feeler could touch something, and how far its bud could.
-pub const feeler_reach = F64(feeler_points) * spacing + touch_distance + 1.0
+pub const feeler_length = F64(feeler_points) * spacing
+
+// No probe can touch anything that's further than this from the end of the firm stem.
 const reach = F64(feeler_points + 2) * spacing + bud_radii[1] + 1.0
 
 // `heading` is the way that the firm stem points, and `swing` is how far through its cycle the

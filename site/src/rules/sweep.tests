@@ -1,13 +1,12 @@
-type Age = Int where 0 <= it <= 400
+import ./helpers { Age }
 
 const root = Point(300.0, 300.0)
 
-// An upright wire, which passes the root on its right.
+// An upright wire, from below the root to above it.
 fn wire_at(x: F64) -> Wire { Wire.along([Point(x, 400.0), Point(x, 100.0)]) }
 
-test "all that a feeler can touch is within its reach" (age: Age, heading: u8, swing: u8) {
+test "all that a sweep can touch is within its reach" (age: Age, heading: u8, swing: u8) {
   sweep = Sweep { heading: F64(heading), swing: F64(swing), age }
-  expect sweep.feeler(root).all(point => point.distance(root) + touch_distance < feeler_reach)
   expect sweep.probes(root).all(probe => probe.at.distance(root) + probe.radius < reach)
 }
 

@@ -6,7 +6,9 @@ import ./growing {
 import ./path { spacing }
 import ./point { Point, toward, turn_between, up }
 import ./stem { Node, Search, Stem, Tip, is_wound_right, may_follow }
-import ./sweep { Probe, Support, Sweep, Touch, first_touch, supports_near }
+import ./sweep {
+  Probe, Support, Sweep, Touch, feeler_length, first_touch, supports_near, touch_distance,
+}
 import ./wire { Wire }
 
 const ticks_per_stretch = 4
@@ -17,6 +19,23 @@ const beads_per_turn = 12
 
 // A wire is steep if it rises by more than this for each unit of its length, which is 30 degrees.
 const steep_rise = 0.5
+
+// To pick its way along a gentler slope, a vine looks at this many beads on each side.
+const beads_compared = 40
+
+// How many nodes a search may add to its stem, by how it began. A tip that's woken by a new wire,
+// or that has lost its wire, adds none.
+pub const planted_stretch = 90
+pub const side_shoot_stretch = 22
+pub const wire_end_stretch = 6
+
+// A feeler takes 34 ticks to reach its full length, and about 96 to swing to both sides and back.
+const ticks_to_swing_round = 130
+
+// A stem stops lengthening near the sheet's edge. It looks this far ahead, which is just past what
+// its feeler could touch, and that place has to be this far inside the edge.
+const look_ahead = feeler_length + touch_distance + 1.0
+const edge_clearance = 10.0
 
 // The nodes to add to a stem, and what its tip does next.
 pub data Step { nodes: List<Node> = [], tip: Tip }
@@ -103,7 +122,7 @@ fn sweep_on(search: Search, root: Point) -> Step {
   var next = search
   next.sweep.age += 1
   heading = search.sweep.heading
-  has_room = (root + toward(heading) * sweep.feeler_reach).margin() > 10.0
+  has_room = (root + toward(heading) * look_ahead).margin() > edge_clearance
   if next.stretch == 0 or next.sweep.age % ticks_per_stretch != 0 or not has_room {
     return Step { tip: :searching(next) }
   }
@@ -115,7 +134,8 @@ fn sweep_on(search: Search, root: Point) -> Step {
 
 // Sets a sweep going for long enough to use its stretch, and then to swing right round.
 pub fn search(sweep: Sweep, stretch: Size) -> Tip {
-  :searching(Search { sweep, stretch, dozes_at: sweep.age + stretch * ticks_per_stretch + 130 })
+  dozes_at = sweep.age + stretch * ticks_per_stretch + ticks_to_swing_round
+  :searching(Search { sweep, stretch, dozes_at })
 }
 
 // A vine climbs a steep wire if there's room for a turn. Elsewhere it would rather go where there's
@@ -128,8 +148,9 @@ fn better_way(support: Support, heading: Point, stems: [Stem], wire: Wire) -> Wa
 
   wound = wound_beads(stems, support.wire)
   leaning = direction.dot(toward(up) + heading * 0.5)
-  forward = appeal(wound, support.bead + 1, min(support.bead + 41, wire.beads.size))
-  backward = appeal(wound, max(support.bead - 40, 0), support.bead)
+  next = support.bead + 1
+  forward = appeal(wound, next, min(next + beads_compared, wire.beads.size))
+  backward = appeal(wound, max(support.bead - beads_compared, 0), support.bead)
   if forward * (2.0 + leaning) >= backward * (2.0 - leaning) { :forward } else { :backward }
 }
 
@@ -172,7 +193,7 @@ fn wind(stem: Stem, grip: Grip, wires: [Wire]) -> Step {
   }
 
   heading = stem.heading_at(stem.nodes.size - 1)
-  Step { tip: search(Sweep { heading, swing: 0.0, leaving: grip }, 6) }
+  Step { tip: search(Sweep { heading, swing: 0.0, leaving: grip }, wire_end_stretch) }
 }
 
 // A vine that's spent ends in a flourish, which tightens as it goes. A short vine has a short one.

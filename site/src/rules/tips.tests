@@ -4,7 +4,7 @@ import math { tau }
 import ./frames { Frame }
 import ./garden { Garden }
 import ./helpers {
-  Spot, at, grown, line, shoot_at, tangle, tapped_at, upright, wires_held, wires_touched,
+  Age, Spot, at, grown, line, shoot_at, tangle, tapped_at, upright, wires_held, wires_touched,
 }
 import ./tally { Tally }
 
@@ -27,7 +27,7 @@ fn bud_of(stem: Stem) -> [sweep.Probe; 2] {
 // Sweeping.
 
 test "before it dozes, a tip swings right out to both sides from where its stem ends" {
-  stretch = each(0, 6, 22, 90)
+  stretch = each(0, wire_end_stretch, side_shoot_stretch, planted_stretch)
   swing = tau * F64(each(0..8)) / 8.0
   var garden = Garden {}
   tip = search(Sweep { heading: point.up, swing }, stretch)
@@ -65,6 +65,12 @@ test "a feeler can't skip a wire while its stem is lengthening either, and nor c
       }
     }
   }
+}
+
+test "a stem looks ahead past all that its feeler can touch" (age: Age, heading: u8, swing: u8) {
+  root = Point(300.0, 300.0)
+  feeler = Sweep { heading: F64(heading), swing: F64(swing), age }.feeler(root)
+  expect feeler.all(point => point.distance(root) + touch_distance < look_ahead)
 }
 
 test "a shoot with nothing in reach waits, and takes a wire that's strung later" {
