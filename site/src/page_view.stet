@@ -17,7 +17,7 @@ pub view PageView(pages: Pages, page: Int, artwork: ObjectUrl?, scope: Literal) 
           height={face.height}
           viewBox="0 0 {sheet_width} {sheet_height}"
         >
-          if pages.has_paper {
+          if pages.backing == :paper {
             <rect width="100%" height="100%" fill={pages.label.paper.color(:paper)}/>
           }
           if artwork is some(address) {
@@ -38,7 +38,7 @@ view Lettering(pages: Pages, face: Face, scope: Literal) {
   paper = pages.label.paper
 
   <g
-    stroke={if pages.has_paper { paper.color(:paper) } else { "white" }}
+    stroke={if pages.backing == :paper { paper.color(:paper) } else { "white" }}
     stroke-linejoin="round"
     fill="none"
   >

@@ -6,12 +6,12 @@ import extra/zoomable { Zoomable }
 import widgets/dialog
 import widgets/toasts
 import ./art/label { Label }
+import ./art/png { png_of }
 import ./art/scene
 import ./art/svg
 import ./batch/layout { Batch, PageSize }
 import ./batch/pages { Pages }
 import ./batch/settings { Settings }
-import ./download
 import ./entry { Entry }
 import ./page_view { PageView }
 import ./rules/garden { Garden }
@@ -50,8 +50,7 @@ pub fn hear_key(event: KeyEvent) {
   }
 }
 
-live artwork =
-  scene.unlettered(@snapshot?.garden else Garden {}, has_rule: not download.is_transparent)
+live artwork = scene.unlettered(@snapshot?.garden else Garden {}, studio.backing)
 
 live pages: Pages? = match (@snapshot, @settings.batch()) {
   (some(taken), some(batch)) => Pages {
@@ -59,7 +58,7 @@ live pages: Pages? = match (@snapshot, @settings.batch()) {
     is_numbered: @settings.is_numbered,
     label: Label { ..taken.label, paper: studio.label.paper },
     words_at: taken.garden.words_at,
-    has_paper: not download.is_transparent,
+    backing: studio.backing,
   }
   else => none
 }
@@ -85,7 +84,10 @@ task paint_artwork {
   restart on studio.label.paper, @pages?.batch.label_width
 
   width = @pages?.batch.label_width else return
-  bytes = download.png_of(@artwork, width * pixels_per_mm, false) else return apologize()
+
+  // Each label lays any paper for itself, behind this.
+  bytes = png_of(@artwork, studio.label.paper, :see_through, width * pixels_per_mm)
+    else return apologize()
   address = URL.create_object_url(Blob([Uint8Array(bytes)], type: "image/png"))
   on_exit(() => {
     @artwork_address = none

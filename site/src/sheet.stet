@@ -2,6 +2,7 @@
 import browser
 import ./art/mark { Mark, Strand }
 import ./art/painter { Painter }
+import ./art/paper { Palette }
 import ./art/scene
 import ./hand { Aim }
 import ./rules/jobs { Job }
@@ -13,7 +14,7 @@ import ./studio
 var canvas: HTMLCanvasElement? = none
 var pixels_across = 1200
 
-live marks = scene.labeled(studio.garden, studio.label)
+live marks = scene.labeled(studio.garden, studio.label, :paper)
 live key_cursor: Point? = if hand.aim is some(aim) and aim.is_by_keys { aim.at } else { none }
 
 // The stroke that's being drawn.
@@ -43,7 +44,8 @@ task repaint {
     @pixels_across,
     @canvas is none
 
-  painter = Painter(@canvas else return, @pixels_across, :living(studio.label.paper)) else return
+  palette = Palette.living(studio.label.paper)
+  painter = Painter(@canvas else return, @pixels_across, palette, :paper) else return
   painter.paint(@marks)
   painter.paint(sketch())
   if hand.job is some(job) { paint_job(painter, job) }

@@ -6,6 +6,7 @@ import extra/undo { History }
 import widgets/dialog
 import ./art/details { Details }
 import ./art/label { Label }
+import ./art/paper { Backing }
 import ./rules/cones { Sun }
 import ./rules/frames { Frame }
 import ./rules/garden { Garden, WordsAt, ticks_per_second }
@@ -32,6 +33,9 @@ pub var history = History<Garden>.new(max_steps: 60)
 pub var is_paused = @saved.value.is_paused
 pub live season = @garden.season()
 pub live label = @saved_label.value
+
+// This is for what's saved or printed, and isn't kept through a reload.
+pub var backing = Backing.paper
 
 // A reload would always bring back a pause, and the very picture that's paused.
 tested claim @is_paused == @saved.value.is_paused
@@ -125,6 +129,7 @@ pub fn flip() {
 
 pub fn set_label(edited: Label) { @saved_label.set(edited) }
 pub fn set_details(details: Details) { set_label(Label { ..@label, details }) }
+pub fn set_backing(chosen: Backing) { @backing = chosen }
 
 pub fn undo() {
   @last_setting = none

@@ -4,17 +4,17 @@ import math { tau }
 import ../rules/point { Point, sheet_height, sheet_width }
 import ./figures { box_corner, box_width }
 import ./mark { Figure, Mark, Stamp, Strand, Words, outline_width, typeface }
-import ./paper { Palette, color_in }
+import ./paper { Backing, Palette, color_in }
 
 // `scale` is how many of the canvas's pixels there are to one unit of the sheet.
-pub data Painter { pen: CanvasRenderingContext2D, palette: Palette, scale: F64, has_paper: Bool }
+pub data Painter { pen: CanvasRenderingContext2D, palette: Palette, scale: F64, backing: Backing }
 
 // Wipes a canvas, fits the sheet to it and lays any paper.
 pub fn Painter.new(
   canvas: HTMLCanvasElement,
   pixels_across: Int,
   palette: Palette,
-  has_paper: Bool = true,
+  backing: Backing,
 ) -> Painter? {
   scale = F64(pixels_across) / sheet_width
   if canvas.width != pixels_across {
@@ -26,12 +26,12 @@ pub fn Painter.new(
   pen.set_transform(scale, 0, 0, scale, 0, 0)
   pen.clear_rect(0, 0, sheet_width, sheet_height)
   pen.line_join = :round
-  if has_paper {
+  if backing == :paper {
     pen.fill_style = color_in(palette, :paper)
     pen.fill_rect(0, 0, sheet_width, sheet_height)
   }
 
-  Painter { pen, palette, scale, has_paper }
+  Painter { pen, palette, scale, backing }
 }
 
 pub fn Painter.paint(self, marks: [Mark]) {
@@ -93,7 +93,7 @@ fn Painter.set_type(self, words: Words) {
 // With no paper to paint it in, the clearing is rubbed out.
 fn Painter.paint_clearing(self, words: Words) {
   @pen.save()
-  if not @has_paper { @pen.global_composite_operation = :destination_out }
+  if @backing == :see_through { @pen.global_composite_operation = :destination_out }
   @set_type(words)
   @pen.stroke_style = color_in(@palette, :paper)
   for width in words.clearing_widths() {

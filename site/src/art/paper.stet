@@ -13,6 +13,10 @@ pub Paper is Json
 
 pub fn Paper.color(self, ink: Ink) -> Literal { colors(ink)[Int(self)] }
 
+// What's behind a picture. "Leave out the paper" makes it see-through, which leaves out the rule
+// round the paper's edge too. The inks are still those of the paper that's chosen.
+pub type Backing = paper | see_through
+
 // Growth that's about to be cut is shown withered, whatever the paper.
 pub type Palette = living(Paper) | withered
 

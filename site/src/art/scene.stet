@@ -7,6 +7,7 @@ import ../rules/stem { Bunch, Leaf, Stem }
 import ../rules/wire { Wire }
 import ./label { Label }
 import ./mark { Figure, Mark, Shade, Stamp, Strand }
+import ./paper { Backing }
 
 // The wires go between `behind` and `in_front`.
 type Layers {
@@ -22,14 +23,14 @@ pub fn whole(garden: Garden) -> List<Mark> {
   layers.stacked(garden.wires.flat_map(wire => strung(wire)))
 }
 
-pub fn unlettered(garden: Garden, has_rule: Bool) -> List<Mark> {
-  var marks: List<Mark> = if has_rule { label.rule() } else { [] }
+pub fn unlettered(garden: Garden, backing: Backing) -> List<Mark> {
+  var marks: List<Mark> = if backing == :paper { label.rule() } else { [] }
   marks.append(whole(garden))
   marks
 }
 
-pub fn labeled(garden: Garden, printed: Label, has_rule: Bool = true) -> List<Mark> {
-  var marks = unlettered(garden, has_rule)
+pub fn labeled(garden: Garden, printed: Label, backing: Backing) -> List<Mark> {
+  var marks = unlettered(garden, backing)
   marks.append(printed.words(garden.words_at))
   marks
 }

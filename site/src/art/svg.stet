@@ -3,11 +3,11 @@ import markup
 import ../rules/point { sheet_height, sheet_width }
 import ./figures { Part, pair }
 import ./mark { Figure, Ink, Mark, Stamp, Strand, Words, outline_width, typeface }
-import ./paper { Paper }
+import ./paper { Backing, Paper }
 
-pub fn document(marks: [Mark], paper: Paper, has_background: Bool) -> Text {
+pub fn document(marks: [Mark], paper: Paper, backing: Backing) -> Text {
   lines = marks.filter_map(mark => if mark is :words(words) { words } else { none })
-  elements = lettered(artwork(marks, paper), lines, paper, has_background)
+  elements = lettered(artwork(marks, paper), lines, paper, backing)
   file: Html = """
     <svg xmlns='http://www.w3.org/2000/svg' viewBox='0 0 {sheet_width} {sheet_height}'>{elements}</svg>
     """
@@ -43,7 +43,7 @@ pub fn lettered(
   art: Html,
   lines: [Words],
   paper: Paper,
-  has_background: Bool,
+  backing: Backing,
   number: Int = 1,
 ) -> Html {
   var letters = List<Html>(), clearings = List<Html>()
@@ -54,9 +54,9 @@ pub fn lettered(
     }
   }
 
-  color = if has_background { paper.color(:paper) } else { "black" }
+  color = if backing == :paper { paper.color(:paper) } else { "black" }
   clearing: Html = "<g stroke='{color}' stroke-linejoin='round'>{clearings}</g>"
-  if has_background { return "{whole_sheet(color)}{art}{clearing}{letters}" }
+  if backing == :paper { return "{whole_sheet(color)}{art}{clearing}{letters}" }
   """
     <mask id='label-{number}-clearing' maskUnits='userSpaceOnUse' x='0' y='0' width='{sheet_width}'
       height='{sheet_height}'>{whole_sheet("white")}{clearing}</mask>

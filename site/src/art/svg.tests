@@ -24,20 +24,20 @@ fn is_allowed_in_xml(letter: Char) -> Bool {
 
 test "a figure is placed, turned and sized as its mark says" {
   cone = Stamp { figure: :cone, at: Point(10.0, 20.0), angle: down, size: 25.0 }
-  file = document([:stamp(cone)], :pale, true)
+  file = document([:stamp(cone)], :pale, :paper)
   expect file.contains("<g id='cone-0'>")
   expect file.contains("href='#cone-0' transform='translate(10.0 20.0) rotate(90.0) scale(0.250)'")
 }
 
 test "a strand bends round its middle points" {
   points = [Point(0.0, 0.0), Point(8.0, 0.0), Point(8.0, 8.0), Point(0.0, 8.0)]
-  file = document([:strand(Strand { points, width: 2.0, ink: :twine })], :pale, true)
+  file = document([:strand(Strand { points, width: 2.0, ink: :twine })], :pale, :paper)
   expect file.contains("d='M0.0 0.0Q8.0 0.0 8.0 4.0Q8.0 8.0 0.0 8.0L0.0 8.0' stroke='#a9683a'")
 }
 
 test "whatever the words are, the file is XML, and shows them as they were typed" (text: Text) {
   words = Words { text, at: Point(600.0, 400.0), size: 30.0, is_italic: false }
-  file = document([:words(words)], :pale, true)
+  file = document([:words(words)], :pale, :paper)
   for letter in file.chars { expect is_allowed_in_xml(letter) }
 
   var typed = ""
@@ -53,10 +53,10 @@ test "words have a clearing of paper, or a hole in the artwork if there's no pap
   marks: List<Mark> = [:stamp(Stamp { figure: :cone, at: words.at, size: 25.0 }), :words(words)]
   lines = [20, 15, 10, 5].map(width => "<use href='#label-1-line-0' stroke-width='{width}.0'/>")
   clearing = "stroke-linejoin='round'>{lines.join("")}</g>"
-  expect document(marks, :stout, true)
+  expect document(marks, :stout, :paper)
     .contains("</g><g stroke='#1c1410' {clearing}<text id='label-1-line-0'")
 
-  bare = document(marks, :stout, false)
+  bare = document(marks, :stout, :see_through)
   expect bare.contains("<g stroke='black' {clearing}</mask>") and not bare.contains("#1c1410")
   expect bare.cut_text("<g mask='url(#label-1-clearing)'>").1?.contains("#cone-0") == true
 }

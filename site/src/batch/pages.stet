@@ -3,13 +3,20 @@ import markup
 import ../art/details { Bottle }
 import ../art/label { Label, Part }
 import ../art/mark { Words }
+import ../art/paper { Backing }
 import ../art/svg
 import ../rules/garden { WordsAt }
 import ../rules/point { sheet_height, sheet_width }
 import ./layout { Batch, Placed, mm }
 
 // All that the pages need but the garden.
-pub data Pages { batch: Batch, is_numbered: Bool, label: Label, words_at: WordsAt, has_paper: Bool }
+pub data Pages {
+  batch: Batch,
+  is_numbered: Bool,
+  label: Label,
+  words_at: WordsAt,
+  backing: Backing,
+}
 
 // Five points, in millimetres.
 const smallest_type = 5.0 * 25.4 / 72.0
@@ -58,7 +65,12 @@ pub fn Pages.size(self) -> (F64, F64) {
 // One page as an SVG file of its true size. All its labels show the one drawing of the garden.
 pub fn Pages.file(self, page: Int, artwork: Html) -> Text {
   (width, height) = @size()
-  white: Html = if @has_paper { "<rect width='100%' height='100%' fill='white'/>" } else { "" }
+  white: Html = if @backing == :paper {
+    "<rect width='100%' height='100%' fill='white'/>"
+  } else {
+    ""
+  }
+
   labels = @faces(page).map(face => @drawing_of(face))
   file: Html = """
     <svg xmlns='http://www.w3.org/2000/svg' width='{width}mm' height='{height}mm'
@@ -70,13 +82,8 @@ pub fn Pages.file(self, page: Int, artwork: Html) -> Text {
 
 // The inner <svg> crops any growth that strays off the sheet.
 fn Pages.drawing_of(self, face: Face) -> Html {
-  picture = svg.lettered(
-    "<use href='#artwork'/>",
-    face.lines,
-    @label.paper,
-    @has_paper,
-    number: face.bottle,
-  )
+  picture =
+    svg.lettered("<use href='#artwork'/>", face.lines, @label.paper, @backing, number: face.bottle)
   """
     <g transform='{face.placing}'><svg width='{face.width}' height='{face.height}'
       viewBox='0 0 {sheet_width} {sheet_height}'>{picture}</svg></g>

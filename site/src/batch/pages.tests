@@ -5,7 +5,7 @@ import ./layout { Bottles, LabelWidth, PageSize }
 
 fn pages_of(bottles: Bottles, label_width: LabelWidth, page_size: PageSize = :a4) -> Pages {
   batch = Batch { bottles, label_width, page_size }
-  Pages { batch, is_numbered: true, label: Label {}, words_at: :middle, has_paper: true }
+  Pages { batch, is_numbered: true, label: Label {}, words_at: :middle, backing: :paper }
 }
 
 fn placings(file: Str) -> List<Text> {
@@ -38,7 +38,7 @@ test "each bottle has one label, and they're all the same but for their numbers"
     ..pages_of(120, each(40, 90, 190)),
     label: Label { details },
     words_at: each(:middle, :bottom),
-    has_paper: each(true, false),
+    backing: each(Backing.all),
   }
 
   var labels = List<Text>()
