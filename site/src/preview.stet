@@ -139,8 +139,8 @@ pub view Preview() {
       <div role="status">
         if @pages is some(pages) {
           <p class="summary">{summarize(pages.batch)}</p>
-          for part in pages.too_small() {
-            <p class="warning">"The {part.name} would print too small, at under 5 points."</p>
+          for caption in pages.too_small() {
+            <p class="warning">"The {caption.name} would print too small, at under 5 points."</p>
           }
         }
       </div>

@@ -20,22 +20,23 @@ table space_at(place: WordsAt) -> (F64, F64, Bool) {
   :bottom => (672.0, 1000.0, false)
 }
 
-// `drop` is how far below the title's baseline a part begins, and `largest` is its size if it fits.
-pub table Part | drop: F64 | largest: F64 {
-  title        | 0.0       | 72.0
-  subtitle     | 52.0      | 32.0
-  details      | 86.0      | 26.0
+// `drop` is how far below the title's baseline a caption begins, and `largest` is its size if it
+// fits.
+pub table Caption | drop: F64 | largest: F64 {
+  title           | 0.0       | 72.0
+  subtitle        | 52.0      | 32.0
+  details         | 86.0      | 26.0
 }
 
 const line_spacing = 32.0
 
 pub fn Label.words(self, place: WordsAt) -> List<Mark> {
-  Part.all.flat_map(part => @lines(part, place)).map(line => :words(line))
+  Caption.all.flat_map(caption => @lines(caption, place)).map(line => :words(line))
 }
 
-pub fn Label.lines(self, part: Part, place: WordsAt, bottle: Bottle? = none) -> List<Words> {
+pub fn Label.lines(self, caption: Caption, place: WordsAt, bottle: Bottle? = none) -> List<Words> {
   (baseline, width, _) = space_at(place)
-  (texts, ems) = match part {
+  (texts, ems) = match caption {
     :title => one_line(@title)
     :subtitle => one_line(@subtitle)
     :details => detail_lines(@details, place, bottle)
@@ -43,9 +44,9 @@ pub fn Label.lines(self, part: Part, place: WordsAt, bottle: Bottle? = none) -> 
 
   List.filled_by(texts.size, i => Words {
     text: texts[i],
-    at: Point(sheet_width / 2.0, baseline + part.drop + line_spacing * F64(i)),
-    size: min(part.largest, width / ems),
-    is_italic: part == :subtitle,
+    at: Point(sheet_width / 2.0, baseline + caption.drop + line_spacing * F64(i)),
+    size: min(caption.largest, width / ems),
+    is_italic: caption == :subtitle,
   })
 }
 
@@ -60,7 +61,7 @@ fn detail_lines(details: Details, place: WordsAt, bottle: Bottle?) -> (List<Text
   (_, width, may_break) = space_at(place)
   widest = details.phrases(bottle.map(it => Bottle { ..it, number: it.out_of }))
   var first_line = widest.size
-  if may_break and ems_when_broken(widest, first_line) * Part.details.largest > width {
+  if may_break and ems_when_broken(widest, first_line) * Caption.details.largest > width {
     for count in 1..widest.size {
       if ems_when_broken(widest, count) < ems_when_broken(widest, first_line) { first_line = count }
     }

@@ -1,7 +1,7 @@
 // What's on a batch's pages. The preview, the printout and the saved file all come from here.
 import markup
 import ../art/details { Bottle }
-import ../art/label { Label, Part }
+import ../art/label { Caption, Label }
 import ../art/mark { Words }
 import ../art/paper { Backing }
 import ../art/svg
@@ -21,14 +21,14 @@ pub data Pages {
 // Five points, in millimetres.
 const smallest_type = 5.0 * 25.4 / 72.0
 
-fn Pages.lines(self, part: Part, number: Int) -> List<Words> {
+fn Pages.lines(self, caption: Caption, number: Int) -> List<Words> {
   bottle: Bottle? = if @is_numbered { Bottle { number, out_of: @batch.bottles } } else { none }
-  @label.lines(part, @words_at, bottle)
+  @label.lines(caption, @words_at, bottle)
 }
 
-pub fn Pages.too_small(self) -> List<Part> {
+pub fn Pages.too_small(self) -> List<Caption> {
   scale = F64(@batch.label_width) / sheet_width
-  Part.all.filter(part => @lines(part, 1).any(line => line.size * scale < smallest_type))
+  Caption.all.filter(caption => @lines(caption, 1).any(line => line.size * scale < smallest_type))
 }
 
 // One bottle's label. `placing` is the SVG transform that takes it, upright and in millimetres, to
@@ -39,7 +39,7 @@ pub fn Pages.faces(self, page: Int) -> List<Face> { @batch.labels_on(page).map(i
 
 fn Pages.face(self, placed: Placed) -> Face {
   Placed { bottle, box } = placed
-  lines = Part.all.flat_map(part => @lines(part, bottle))
+  lines = Caption.all.flat_map(caption => @lines(caption, bottle))
   (top, width, height) = (length(box.top), length(box.width), length(box.height))
   if box.is_turned() {
     placing = "translate({length(box.left + box.width)} {top}) rotate(90)"
