@@ -32,7 +32,10 @@ claim never uses studio.change except [
   studio.add_wire,
   studio.plant,
   studio.carry_out,
-  studio.adjust,
+  studio.move_sun,
+  studio.resize_leaves,
+  studio.move_words,
+  studio.flip,
 ]
 
 view Page() {

@@ -18,8 +18,8 @@ pub view Toolbar() {
       <IconButton action={:pause} icon={if studio.is_paused { icons.play } else { icons.pause }}/>
       <IconButton action={:finish} icon={icons.fast_forward} disabled={studio.season == :grown}/>
       <IconButton action={:flip} icon={icons.flip_vertical_2} disabled={studio.garden.is_bare()}/>
-      <IconButton action={:undo} icon={icons.undo_2} disabled={not studio.history.can_undo()}/>
-      <IconButton action={:redo} icon={icons.redo_2} disabled={not studio.history.can_redo()}/>
+      <IconButton action={:undo} icon={icons.undo_2} disabled={not studio.steps.can_undo()}/>
+      <IconButton action={:redo} icon={icons.redo_2} disabled={not studio.steps.can_redo()}/>
       <IconButton action={:help} icon={icons.circle_question_mark}/>
     </div>
   </div>

@@ -1,8 +1,7 @@
-// The garden that's on the page, with its history and its clock.
+// The garden that's on the page, with its steps of Undo and its clock.
 import format { Flat }
 import json { Json }
 import storage
-import extra/undo { History }
 import widgets/dialog
 import ./art/details { Details }
 import ./art/label { Label }
@@ -15,6 +14,7 @@ import ./rules/leaves { LeafSize }
 import ./rules/lettering
 import ./rules/point { Point }
 import ./rules/shears
+import ./undo_steps { Change, UndoSteps }
 
 // The pause is saved with the garden, so that no tab gets one without the other. It isn't part of
 // the garden, or Undo would take it back. Flat lets a garden that was saved by itself be read too.
@@ -29,7 +29,7 @@ live saved = storage.slot(
 live saved_label = storage.slot("label", Label {})
 
 pub var garden = @saved.value.garden.value
-pub var history = History<Garden>.new(max_steps: 60)
+pub var steps = UndoSteps()
 pub var is_paused = @saved.value.is_paused
 pub live season = @garden.season()
 pub live label = @saved_label.value
@@ -44,32 +44,13 @@ tested claim not @is_paused or @garden == @saved.value.garden.value
 // Every tab grows a garden in the same way, so only the one that last changed it saves the growth.
 var made_last_change = false
 
-type Setting = sun | leaf_size | words
-
-// The setting that was just changed, if nothing else has been done since.
-var last_setting: Setting? = none
-
 fn first_garden() -> Garden {
   lettering.spell("Hops") catch _ { panic("every letter of Hops has a shape") }
 }
 
-// Makes a change as one step that can be undone.
-fn change(make_change: fn(edit Garden)) {
-  @history.change(edit @garden, make_change)
-  @last_setting = none
+fn change(kind: Change, apply: fn(edit Garden)) {
+  @steps.make(edit @garden, kind, apply)
   save()
-}
-
-// A run of changes to one setting is one step, or a held key would push all else out of the
-// history.
-fn adjust(setting: Setting, make_change: fn(edit Garden)) {
-  if @last_setting == setting {
-    make_change(edit @garden)
-    save()
-  } else {
-    change(make_change)
-    @last_setting = setting
-  }
 }
 
 fn save() {
@@ -77,13 +58,12 @@ fn save() {
   @saved.set(Saved { garden: Flat(@garden), is_paused: @is_paused })
 }
 
-// The history is cleared, or Undo would erase the other tab's work.
+// Undo starts afresh, or it would erase the other tab's work.
 fn follow_other_tab() {
   @made_last_change = false
   @garden = @saved.value.garden.value
   @is_paused = @saved.value.is_paused
-  @history.clear()
-  @last_setting = none
+  @steps = UndoSteps()
 }
 
 pub fn start_from(frame: Frame) { offer(frame.planted()) }
@@ -109,22 +89,17 @@ action offer(fresh: Garden) {
   replace_garden(fresh)
 }
 
-fn replace_garden(fresh: Garden) { change(it => it = Garden { ..fresh, sun: it.sun }) }
+fn replace_garden(fresh: Garden) { change(:work, it => it = Garden { ..fresh, sun: it.sun }) }
 
-pub fn add_wire(points: [Point]) { change(it => it.add_wire(points)) }
-pub fn plant(points: [Point]) { change(it => it.plant(points)) }
-pub fn carry_out(job: Job) { change(it => shears.carry_out(job, edit it)) }
-pub fn move_sun(sun: Sun) { adjust(:sun, it => it.move_sun(sun)) }
-pub fn resize_leaves(size: LeafSize) { adjust(:leaf_size, it => it.resize_leaves(size)) }
-pub fn move_words(place: WordsAt) { adjust(:words, it => it.words_at = place) }
+pub fn add_wire(points: [Point]) { change(:work, it => it.add_wire(points)) }
+pub fn plant(points: [Point]) { change(:work, it => it.plant(points)) }
+pub fn carry_out(job: Job) { change(:work, it => shears.carry_out(job, edit it)) }
+pub fn move_sun(sun: Sun) { change(:setting(:sun), it => it.move_sun(sun)) }
+pub fn resize_leaves(size: LeafSize) { change(:setting(:leaf_size), it => it.resize_leaves(size)) }
+pub fn move_words(place: WordsAt) { change(:setting(:words), it => it.words_at = place) }
 
-// This is a step even if the garden is the same on both sides, when `change` would record none.
 pub fn flip() {
-  if @garden.is_bare() { return }
-  @history.record(@garden)
-  @garden.flip()
-  @last_setting = none
-  save()
+  if not @garden.is_bare() { change(:flip, it => it.flip()) }
 }
 
 pub fn set_label(edited: Label) { @saved_label.set(edited) }
@@ -132,12 +107,11 @@ pub fn set_details(details: Details) { set_label(Label { ..@label, details }) }
 pub fn set_backing(chosen: Backing) { @backing = chosen }
 
 pub fn undo() {
-  @last_setting = none
-  if @history.undo(edit @garden) { save() }
+  if @steps.undo(edit @garden) { save() }
 }
 
 pub fn redo() {
-  if @history.redo(edit @garden) { save() }
+  if @steps.redo(edit @garden) { save() }
 }
 
 pub fn pause_or_resume() {

@@ -86,12 +86,13 @@ test "a drawing that a frame replaced comes back, after the sun is moved a long 
   expect tally(tab) == "1 wire"
 }
 
-test "a setting starts a new step after a stroke, an Undo or another tab's change" {
+test "a setting starts a new step after a stroke, an Undo, a Redo or another tab's change" {
   tab = open_empty()
   tab.type("Sun", "10")
-  match each("stroke", "undo", "tab") {
+  match each("stroke", "undo", "redo", "tab") {
     "stroke" => drag(tab, 400.0, 600.0, 400.0, 200.0)
     "undo" => tab.click("Undo")
+    "redo" => for step in ["Undo", "Redo"] { tab.click(step) }
     else => tab.store(:local, "garden", `{"sun": 30}`)
   }
 
