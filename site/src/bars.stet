@@ -1,10 +1,11 @@
 // The tools above the sheet, and the words below it.
 import icons { Drawing, Icon }
 import ./commands { Action }
-import ./hand { Tool }
+import ./hand
 import ./rules/garden { Season }
 import ./rules/tally { Tally }
 import ./studio
+import ./tools { Tool }
 
 pub view Toolbar() {
   <div class="toolbar">

@@ -1,7 +1,8 @@
 // What the toolbar's buttons do. Each has a key too.
 import widgets/shortcuts { Command, Keys }
-import ./hand { Tool }
+import ./hand
 import ./studio
+import ./tools { Tool }
 
 pub type Action = pick_up(Tool) | undo | redo | pause | finish | flip | cancel | help
 

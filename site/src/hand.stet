@@ -1,22 +1,14 @@
 // The tool that someone holds, and the gesture that they're making with it.
-import widgets/toasts
-import ./art/mark { Mark }
-import ./art/scene
 import ./rules/jobs { Job }
-import ./rules/path { shortest_stroke }
 import ./rules/picking
 import ./rules/point { Point }
 import ./studio
+import ./tools { Tool }
 
-pub table Tool | hint: Str {
-  wire         | "Drag to string a wire. One that's nearly straight pulls taut."
-  shoot        | "Flick a shoot in beneath a wire, or just tap there."
-  snip         | "Tap a vine to cut it there. The nearest buds below wake as side shoots."
-  remove       | "Tap a wire to take it down, or a vine's foot to pull it up."
-}
+// A mouse and each finger have their own ids, which tell the one that's drawing from any others.
+pub type Pointer = device(id: Int) | keys
 
-// `pointer` tells the finger that's drawing from any others.
-pub data Stroke { pointer: Int, points: List<Point> }
+pub data Stroke { pointer: Pointer, points: List<Point> }
 
 pub var tool = Tool.wire
 pub var stroke: Stroke? = none
@@ -33,10 +25,6 @@ pub live job: Job? = match (@tool, @aim) {
   else => none
 }
 
-// What was last cut off, and how far it has fallen, from 0 to 1.
-pub var cutting = List<Mark>()
-pub var fallen = 1.0
-
 pub fn pick_up(chosen: Tool) {
   @stroke = none
   @tool = chosen
@@ -52,17 +40,18 @@ pub fn leave() {
 }
 
 // The browser has taken a pointer away, which may only be a palm that's resting on the sheet.
-pub fn interrupt(pointer: Int) {
+pub fn interrupt(pointer: Pointer) {
   if @stroke?.pointer == pointer { cancel() } else { leave() }
 }
 
-pub fn press(pointer: Int, to: Aim) {
-  if @stroke is some(stroke) and stroke.pointer != keyboard { return }
+// A stroke that was begun with the keys gives way, since nothing is being held down for it.
+pub fn press(pointer: Pointer, to: Aim) {
+  if @stroke is some(stroke) and stroke.pointer != :keys { return }
   @aim = to
   @stroke = Stroke { pointer, points: [to.at] }
 }
 
-pub fn move(pointer: Int, to: Aim) {
+pub fn move(pointer: Pointer, to: Aim) {
   if edit @stroke is some(stroke) {
     if stroke.pointer != pointer { return }
     stroke.points.push(to.at)
@@ -71,77 +60,19 @@ pub fn move(pointer: Int, to: Aim) {
   @aim = to
 }
 
-pub fn release(pointer: Int) {
+pub fn release(pointer: Pointer) {
   if @stroke?.pointer != pointer { return }
   points = (@stroke.take() else return).points
   match @tool {
-    :wire => string_wire(points)
-    :shoot => plant_shoot(points)
-    :snip | :remove => cut(@job else return)
+    :wire => tools.string_wire(points)
+    :shoot => tools.plant_shoot(points)
+    :snip | :remove => cut_marked()
   }
 }
 
-// The keys work as one more pointer.
-const keyboard = -99
-const key_step = 20.0
-
-var key_aim = Aim { at: Point(600.0, 600.0), reach: key_step, is_by_keys: true }
-
-pub fn nudge(direction: Point) {
-  @key_aim.at = (@key_aim.at + direction * key_step).kept_on_sheet()
-  move(keyboard, @key_aim)
-}
-
-// A wire takes one press to start and another to end. Nothing is cut that wasn't already marked, so
-// with nothing marked, a press only shows where the keys are aimed.
-pub fn press_key() {
-  if @stroke is not none { return release(keyboard) }
-  match @tool {
-    :wire => press(keyboard, @key_aim)
-    :shoot => {
-      press(keyboard, @key_aim)
-      release(keyboard)
-    }
-    :snip | :remove => if @job is some(marked) { cut(marked) } else { @aim = @key_aim }
-  }
-}
-
-fn cut(chosen: Job) {
-  @cutting = scene.taken_by(chosen, studio.garden)
-  studio.carry_out(chosen)
+pub fn cut_marked() {
+  tools.cut(@job else return)
 
   // The stump is still under the pointer, and shouldn't look as if it's the next to go.
   @aim = none
-  let_fall()
-}
-
-action let_fall() {
-  restart if running
-
-  @fallen = 0.0
-  start = await Window.next_frame()
-  while @fallen < 1.0 {
-    now = await Window.next_frame()
-    @fallen = min((now - start) / 800.0, 1.0)
-  }
-}
-
-fn string_wire(points: [Point]) {
-  if path.is_tap(points) {
-    toasts.show("To string a wire, hold and drag.")
-  } else if not studio.garden.has_wire_for(points) {
-    toasts.show("There isn't that much wire left. Remove some first.", kind: :warning)
-  } else {
-    studio.add_wire(path.tidied(points))
-  }
-}
-
-fn plant_shoot(points: [Point]) {
-  if studio.garden.is_full() {
-    toasts.show("The garden is full. Snip or remove a vine first.", kind: :warning)
-  } else if path.is_tap(points) {
-    studio.plant([points[0], (points[0] - Point(0.0, shortest_stroke)).kept_on_sheet()])
-  } else {
-    studio.plant(path.tidied(points))
-  }
 }

@@ -4,7 +4,9 @@ import ./art/mark { Mark, Strand }
 import ./art/painter { Painter }
 import ./art/paper { Palette }
 import ./art/scene
+import ./cutting
 import ./hand { Aim }
+import ./keys
 import ./rules/jobs { Job }
 import ./rules/point { Point, sheet_width }
 import ./rules/side_shoots { bud_below }
@@ -15,7 +17,6 @@ var canvas: HTMLCanvasElement? = none
 var pixels_across = 1200
 
 live marks = scene.labeled(studio.garden, studio.label, :paper)
-live key_cursor: Point? = if hand.aim is some(aim) and aim.is_by_keys { aim.at } else { none }
 
 // The stroke that's being drawn.
 fn sketch() -> List<Mark> {
@@ -39,8 +40,8 @@ task repaint {
     studio.label.paper,
     hand.stroke,
     hand.job,
-    @key_cursor,
-    hand.fallen,
+    keys.cursor,
+    cutting.fallen,
     @pixels_across,
     @canvas is none
 
@@ -49,8 +50,8 @@ task repaint {
   painter.paint(@marks)
   painter.paint(sketch())
   if hand.job is some(job) { paint_job(painter, job) }
-  if @key_cursor is some(at) { painter.paint_ring(at, 8.0, "#f7c948") }
-  if hand.fallen < 1.0 { paint_cutting(painter) }
+  if keys.cursor is some(at) { painter.paint_ring(at, 8.0, "#f7c948") }
+  cutting.paint(painter)
 }
 
 // Shows what a job would take, and for a snip, the cut and the buds that it would wake.
@@ -60,14 +61,6 @@ fn paint_job(painter: Painter, job: Job) {
   vines = studio.garden.vines
   if bud_below(vines, cut) is some(bud) { painter.paint_ring(vines.point(bud), 6.0, "#d9f76a") }
   painter.paint_ring(vines.point(cut), 11.0, "#ffffff")
-}
-
-fn paint_cutting(painter: Painter) {
-  painter.pen.save()
-  painter.pen.global_alpha = 1.0 - hand.fallen
-  painter.pen.translate(0, 220.0 * hand.fallen * hand.fallen)
-  painter.paint(hand.cutting)
-  painter.pen.restore()
 }
 
 fn aim_of(event: PointerEvent) -> Aim {
@@ -98,16 +91,16 @@ view Picture() {
     tabindex="0"
     aria-label="The garden"
     on.mount={attach(element)}
-    on.pointerdown={if event.button == 0 { hand.press(event.id, aim_of(event)) }}
-    on.pointermove={hand.move(event.id, aim_of(event))}
-    on.pointerup={hand.release(event.id)}
-    on.keydown.left.prevent={hand.nudge(Point(-1.0, 0.0))}
-    on.keydown.right.prevent={hand.nudge(Point(1.0, 0.0))}
-    on.keydown.up.prevent={hand.nudge(Point(0.0, -1.0))}
-    on.keydown.down.prevent={hand.nudge(Point(0.0, 1.0))}
-    on.keydown.enter={if not event.repeat { hand.press_key() }}
+    on.pointerdown={if event.button == 0 { hand.press(:device(event.id), aim_of(event)) }}
+    on.pointermove={hand.move(:device(event.id), aim_of(event))}
+    on.pointerup={hand.release(:device(event.id))}
+    on.keydown.left.prevent={keys.nudge(Point(-1.0, 0.0))}
+    on.keydown.right.prevent={keys.nudge(Point(1.0, 0.0))}
+    on.keydown.up.prevent={keys.nudge(Point(0.0, -1.0))}
+    on.keydown.down.prevent={keys.nudge(Point(0.0, 1.0))}
+    on.keydown.enter={if not event.repeat { keys.press_enter() }}
     on.blur={hand.cancel()}
     on.pointerleave={hand.leave()}
-    on.pointercancel={hand.interrupt(event.id)}
+    on.pointercancel={hand.interrupt(:device(event.id))}
   ></canvas>
 }
