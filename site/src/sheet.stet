@@ -1,4 +1,4 @@
-// The canvas.
+// The sheet, where the garden is painted and the tools are used.
 import browser
 import ./art/mark { Mark, Strand }
 import ./art/painter { Painter }
@@ -12,6 +12,17 @@ import ./rules/point { Point, sheet_width }
 import ./rules/side_shoots { bud_below }
 import ./rules/wire { Wire }
 import ./studio
+import ./sun { SunSlider }
+
+// The rings that mark where the keys are aimed, where a snip would cut, and the joint whose side
+// shoots it would wake.
+table Ring | radius: F64 | color: Str {
+  keys     | 8.0         | "#f7c948"
+  cut      | 11.0        | "#ffffff"
+  joint    | 6.0         | "#d9f76a"
+}
+
+fn Ring.paint(self, painter: Painter, at: Point) { painter.paint_ring(at, @radius, @color) }
 
 var canvas: HTMLCanvasElement? = none
 var pixels_across = 1200
@@ -50,7 +61,7 @@ task repaint {
   painter.paint(@marks)
   painter.paint(sketch())
   if hand.job is some(job) { paint_job(painter, job) }
-  if keys.cursor is some(at) { painter.paint_ring(at, 8.0, "#f7c948") }
+  if keys.cursor is some(at) { Ring.keys.paint(painter, at) }
   cutting.paint(painter)
 }
 
@@ -59,8 +70,8 @@ fn paint_job(painter: Painter, job: Job) {
   Painter { ..painter, palette: :withered }.paint(scene.taken_by(job, studio.garden))
   :snip(cut) = job else return
   vines = studio.garden.vines
-  if bud_below(vines, cut) is some(bud) { painter.paint_ring(vines.point(bud), 6.0, "#d9f76a") }
-  painter.paint_ring(vines.point(cut), 11.0, "#ffffff")
+  if bud_below(vines, cut) is some(bud) { Ring.joint.paint(painter, vines.point(bud)) }
+  Ring.cut.paint(painter, vines.point(cut))
 }
 
 fn aim_of(event: PointerEvent) -> Aim {
@@ -70,15 +81,7 @@ fn aim_of(event: PointerEvent) -> Aim {
 
 pub view Sheet() {
   <div class="sheet">
-    <input
-      class="sun"
-      type="range"
-      aria-label="Sun"
-      min="-75"
-      max="75"
-      value={studio.garden.sun}
-      on.change={studio.move_sun(value)}
-    />
+    <SunSlider/>
     <Picture/>
   </div>
 }
