@@ -1,14 +1,17 @@
 // Frames that come ready strung and planted.
 import ./garden { Garden, WordsAt }
+import ./leaves { LeafSize }
 import ./path { curve }
 import ./point { Point, toward }
 
-pub table Frame | label: Str | words_at: WordsAt {
-  wreath        | "Wreath"   | :middle
-  border        | "Border"   | :middle
-  arch          | "Arch"     | :middle
-  hop_yard      | "Hop yard" | :bottom
-  empty         | "Empty"    | :top
+// With no `vigor`, a vine stops at the end of its own wire. The hop yard's have enough to go on
+// from their strings, along the wire at the top.
+pub table Frame | label: Str | words_at: WordsAt | leaf_size: LeafSize | vigor: Size {
+  wreath        | "Wreath"   | :middle           | 42                  | 0
+  border        | "Border"   | :middle           | 42                  | 0
+  arch          | "Arch"     | :middle           | 42                  | 0
+  hop_yard      | "Hop yard" | :bottom           | 36                  | 170
+  empty         | "Empty"    | :top              | 42                  | 0
 }
 
 // Each frame is the same on both sides, so this is a wire of its left half, and that wire's shoot.
@@ -21,15 +24,12 @@ pub fn Frame.wires(self) -> List<List<Point>> {
 pub fn Frame.planted(self) -> Garden {
   claim not result.is_worked
 
-  var garden = Garden { words_at: @words_at, leaf_size: if self == :hop_yard { 36 } else { 42 } }
+  var garden = Garden { words_at: @words_at, leaf_size: @leaf_size }
   for wire in @wires() { garden.add_wire(wire) }
-
-  // Only in the yard do the vines go on from their own strings, along the wire at the top.
-  vigor = if self == :hop_yard { 170 } else { 0 }
   for climb in @left_half() {
     if climb.shoot.is_empty() { continue }
-    garden.plant(climb.shoot, vigor: vigor)
-    garden.plant(mirrored(climb.shoot), vigor: vigor)
+    garden.plant(climb.shoot, vigor: @vigor)
+    garden.plant(mirrored(climb.shoot), vigor: @vigor)
   }
 
   Garden { ..garden, is_worked: false }
@@ -78,14 +78,24 @@ fn arch() -> List<Climb> {
   ]
 }
 
-// Two strings rise from each crown, to a wire that sags between its poles.
+// A crown is where a hop comes out of the ground. These count the points of the yard's top wire,
+// from 0 at one pole to 32 at the other: the two that have a crown beneath them, and how far to
+// each side of those the strings are tied.
+const crown_points = [8, 24]
+const points_to_knot = 5
+
+// Two strings rise from each crown in a V, to a wire that sags between its poles.
 fn hop_yard() -> List<Climb> {
   top = curve(Point(90.0, 120.0), Point(345.0, 170.0), Point(600.0, 120.0))
   var climbs: List<Climb> = [Climb { wire: top }]
-  for (crown, knot) in [(8, 3), (8, 13), (24, 19), (24, 29)] {
-    (x, lean) = (top[crown].x, F64(knot - crown))
-    wire = line(x + 5.0 * lean, 520.0, top[knot].x, top[knot].y)
-    climbs.push(Climb { wire, shoot: line(x, 595.0, x + 3.0 * lean, 558.0) })
+  for crown in crown_points {
+    for side in [-1, 1] {
+      (x, knot) = (top[crown].x, top[crown + side * points_to_knot])
+      climbs.push(Climb {
+        wire: line(x + 25.0 * F64(side), 520.0, knot.x, knot.y),
+        shoot: line(x, 595.0, x + 15.0 * F64(side), 558.0),
+      })
+    }
   }
 
   climbs

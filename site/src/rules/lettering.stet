@@ -91,18 +91,32 @@ fn shoot_beneath(foot: Point, height: F64) -> List<Point> {
   [foot + Point(0.0, 0.14 * height), foot + Point(0.0, 0.05 * height)]
 }
 
-// Where strokes meet, the shoot starts right beside its own, a little way along and from below.
-// An upright's comes from outside the letter, or in an N it would start on the diagonal.
+// A stroke is upright if it goes no further across than this for each unit of its length. That only
+// allows for rounding, which would otherwise pick its shoot's side.
+const upright_slack = 0.01
+
+// A shoot comes in at this angle to its stroke, about 40 degrees. That's enough to stand clear of
+// the wire, while still heading the way that its vine should go.
+const approach_angle = 0.7
+
+// These are how far a shoot's ends are from the bead that it's aimed at. The tip is so near that it
+// takes hold in its first tick, before it can swing to another stroke. The foot is just far enough
+// back to give it a stem, and so a heading.
+const tip_distance = 7.0
+const foot_distance = 16.0
+
+// Where strokes meet, the shoot starts right beside its own, a little way along.
 fn shoot_beside(stroke: [Point], letter_middle: F64) -> List<Point> {
   wire = Wire.along(stroke)
   bead = min(5, wire.beads.size / 3)
-  direction = wire.direction_at(bead)
-  is_on_right = if direction.x.abs() > 0.01 {
-    direction.x > 0.0
-  } else {
-    stroke[0].x > letter_middle
-  }
+  (aim, direction) = (wire.beads[bead], wire.direction_at(bead))
 
-  approach = toward(direction.angle() + (if is_on_right { -0.7 } else { 0.7 }))
-  [wire.beads[bead] - approach * 16.0, wire.beads[bead] - approach * 7.0]
+  // It comes from below. An upright has no underside, so there it comes from outside the letter, or
+  // in an N it would start on the diagonal. Right and left are the stroke's own.
+  is_upright = direction.x.abs() <= upright_slack
+  is_on_right = if is_upright { stroke[0].x > letter_middle } else { direction.x > 0.0 }
+
+  turn = if is_on_right { -approach_angle } else { approach_angle }
+  approach = toward(direction.angle() + turn)
+  [aim - approach * foot_distance, aim - approach * tip_distance]
 }
