@@ -1,19 +1,17 @@
 // Save PNG and Save SVG.
 import test_tabs
-import ./helpers { open_empty, open_page, saved_by, saved_svg, tally }
+import ./helpers { occurrences, open_empty, open_page, saved_by, saved_svg, tally }
 
 with test_tabs
-
-fn times(text: Str, part: Str) -> Int { text.split_text(part).list().size - 1 }
 
 test "the SVG has the words, and as many leaves and cones as the page says" {
   tab = open_page()
   tab.click("Finish growing")
   tab.type("Title", "Malt & <Hops>")
   file = saved_svg(tab)
-  expect tally(tab)
-    == "6 wires · 6 vines · {times(file, "#leaf-")} leaves · {times(file, "#cone-")} cones"
-  expect times(file, "#peg-") == 12
+  (leaves, cones) = (occurrences(file, "#leaf-"), occurrences(file, "#cone-"))
+  expect tally(tab) == "6 wires · 6 vines · {leaves} leaves · {cones} cones"
+  expect occurrences(file, "#peg-") == 12
   expect file.contains(">Malt &amp; &lt;Hops&gt;</text>")
 }
 

@@ -148,6 +148,8 @@ pub fn lines_in(file: Str) -> List<Text> {
   })
 }
 
+pub fn occurrences(text: Str, part: Str) -> Int { text.split_text(part).list().size - 1 }
+
 pub fn stored_garden(tab: BrowserTab) -> Garden {
   json.decode<Garden>(tab.stored(:local, "garden") else panic("no garden was saved"))
 }

@@ -1,6 +1,6 @@
 import time { Date }
 import ../art/details { Details }
-import ../helpers { lines_in }
+import ../helpers { lines_in, occurrences }
 import ./layout { Bottles, LabelWidth, PageSize }
 
 fn pages_of(bottles: Bottles, label_width: LabelWidth, page_size: PageSize = :a4) -> Pages {
@@ -18,7 +18,7 @@ test "a short page of turned labels is saved at its true size" {
 
   // A label that's turned clockwise has its own top left corner at the top right of its place.
   expect placings(file) == [72, 135, 198].map(right => "translate({right} 10.5) rotate(90)")
-  expect file.split_text("<svg width='90' height='60'").list().size == 4
+  expect occurrences(file, "<svg width='90' height='60'") == 3
   expect lines_in(file).filter(it => it.starts_with("No."))
     == ["No. 46 of 48", "No. 47 of 48", "No. 48 of 48"]
   expect file.contains("d='M12 4l0 5M12 288l0 5M72 4l0 5") and file.contains("M201 100.5l5 0'")
