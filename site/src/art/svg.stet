@@ -1,7 +1,7 @@
 // Writes marks as an SVG file, which prints sharply at any size.
 import markup
 import ../rules/point { sheet_height, sheet_width }
-import ./figures { Part, pair }
+import ./figures { pair }
 import ./mark { Figure, Ink, Mark, Stamp, Strand, Words, outline_width, typeface }
 import ./paper { Backing, Paper }
 

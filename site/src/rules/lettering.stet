@@ -1,7 +1,7 @@
 // Strings a name in wire, and plants a shoot for each stroke.
 import ./alphabet { glyph_of }
 import ./garden { Garden }
-import ./point { Point, sheet_width, toward, up }
+import ./point { Point, sheet_width, toward }
 import ./wire { Wire }
 
 // Any smaller, and a letter would be lost under its own vine.
